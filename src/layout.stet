@@ -1,0 +1,60 @@
+// A layout is a table of keys against layers, whose cells say what each key does there.
+import ./board { Key, key_count }
+
+pub table Language | label: Str | code: Str {
+  english          | "English"  | "en"
+  hebrew           | "Hebrew"   | "he"
+}
+
+pub table Language.other(self) -> Language {
+  :english => :hebrew
+  :hebrew  => :english
+}
+
+// Each language has a layer for each level. `both` is Shift and AltGr together.
+pub type Level = base | shift | altgr | both
+
+pub data Layer { language: Language, level: Level }
+
+// The table's columns, from left to right.
+pub const layers: List<Layer> =
+  Language.all.flat_map(language => Level.all.map(level => Layer { language, level }))
+
+pub fn Layer.label(self) -> Text {
+  if @level is :base { @language.code } else { "{@language.code}+{@level.name}" }
+}
+
+// A combining mark: a Latin accent, or a Hebrew point or cantillation mark.
+pub type Accent = Char
+  where it is '\u{300}'..='\u{36f}' | '\u{591}'..='\u{5bd}' | '\u{5bf}' | '\u{5c1}' | '\u{5c2}'
+    | '\u{5c4}' | '\u{5c5}' | '\u{5c7}'
+
+pub type Action =
+  | empty
+  | character(Char)
+  | accent(Accent)  // Types nothing, and modifies the next press.
+  | shift           // Changes the level while it's held, as `altgr` does.
+  | altgr
+  | switch  // Changes to the other language.
+
+pub data Cell { key: Key, layer: Layer }
+
+type Row { is_pinned: Bool = false, actions: [[Action; 4]; 2] = [[:empty; 4]; 2] }
+
+pub type Layout { rows: [Row; key_count] }
+
+pub fn Layout.blank() -> Layout { Layout { rows: [Row {}; key_count] } }
+
+pub fn Layout.action(self, key: Key, layer: Layer) -> Action {
+  @rows[Int(key)].actions[Int(layer.language)][Int(layer.level)]
+}
+
+pub fn Layout.assign(edit self, key: Key, layer: Layer, action: Action) {
+  @rows[Int(key)].actions[Int(layer.language)][Int(layer.level)] = action
+}
+
+pub fn Layout.is_pinned(self, key: Key) -> Bool { @rows[Int(key)].is_pinned }
+
+pub fn Layout.set_pinned(edit self, key: Key, is_pinned: Bool) {
+  @rows[Int(key)].is_pinned = is_pinned
+}
