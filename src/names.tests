@@ -1,0 +1,41 @@
+expect of_char('a') == "a" and of_char('é') == "é" and of_char(' ') == "space"
+expect of_char('\u{5d0}') == "alef" and of_char('\u{5da}') == "final-kaf"
+expect of_char('\u{1f600}') == "U+1F600" and of_char('\x1b') == "U+001B"
+expect of_char('\u{627}') == "U+0627" and of_char('\u{61f}') == "U+061F"
+expect of_action(:accent('\u{5bc}')) == "dead-dagesh"
+
+test "every Hebrew character has a name in Latin letters" {
+  for code in 0..0x10000 {
+    if Char.of(u32(code)) is some(char) and unicode.script(char) is :hebrew {
+      expect of_char(char).bytes.all(byte => byte is 'a'..='z' | '-')
+    }
+  }
+}
+
+test "every character's name is one word, which reads back as that character" {
+  set_time_limit(120s)
+  for code in 0..=0x10ffff {
+    char = Char.of(u32(code)) else continue
+    name = of_char(char)
+    expect name.words().count() == 1 and parse_action(name) == :character(char)
+  }
+}
+
+test "an action's name reads back as that action" (action: Action) {
+  expect parse_action(of_action(action)) == action
+}
+
+test "a character can be given as itself, by name or by code" {
+  expect parse_action(each("\u{5d0}", "alef", "ALEF", "U+05D0", "u+5d0")) == :character('\u{5d0}')
+  expect parse_action("A") == :character('A')
+}
+
+test "other words are refused" {
+  word = each("", "ab", "dead-", "dead-a", "dead-alef", "U+", "U+D800", "U+110000", "U+100000041")
+  expect parse_action(word) is none
+}
+
+test "Hebrew in running text is spelled out in the order that it's typed" {
+  expect spell("\u{5db}\u{5df}, x[0] \u{5dc}\u{5d0}") == "⟨kaf final-nun⟩, x[0] ⟨lamed alef⟩"
+  expect spell("") == ""
+}
