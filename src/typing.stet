@@ -1,0 +1,119 @@
+// What a keyboard does when its keys are pressed. The search for key sequences is proved against
+// this.
+import unicode
+import ./board { Held, Stroke }
+import ./layout { Accent, Action, Language, Layer, Layout, Level }
+
+// Returns none unless each key is a modifier on the layer that the keys before it have reached.
+pub fn level_held(layout: Layout, language: Language, held: Held) -> Level? {
+  match held {
+    :nothing => :base
+    :one(key) => level_after(:base, layout.action(key, Layer { language, level: :base }))
+    :two(first, second) => {
+      level = try level_after(:base, layout.action(first, Layer { language, level: :base }))
+      level_after(level, layout.action(second, Layer { language, level }))
+    }
+  }
+}
+
+table level_after(level: Level, held: Action) -> Level? {
+  :base  | :shift => :shift
+  :base  | :altgr => :altgr
+  :shift | :altgr => :both
+  :altgr | :shift => :both
+  _      | _      => none
+}
+
+fn uses_a_key_twice(stroke: Stroke) -> Bool {
+  match stroke.held {
+    :nothing => false
+    :one(first) => first == stroke.key
+    :two(first, second) => first == second or first == stroke.key or second == stroke.key
+  }
+}
+
+// Says, for each level, which keys a stroke has to hold to get there.
+spec fn holds_keys_for(layout: Layout, layer: Layer, stroke: Stroke) -> Bool {
+  base = Layer { ..layer, level: :base }
+  match layer.level {
+    :base => stroke.held is :nothing
+    :shift => stroke.held is :one(key) and key != stroke.key and layout.action(key, base) is :shift
+    :altgr => stroke.held is :one(key) and key != stroke.key and layout.action(key, base) is :altgr
+    :both => {
+      :two(first, second) = stroke.held else return false
+      shift_then_altgr = layout.action(first, base) is :shift
+        and layout.action(second, Layer { ..layer, level: :shift }) is :altgr
+      altgr_then_shift = layout.action(first, base) is :altgr
+        and layout.action(second, Layer { ..layer, level: :altgr }) is :shift
+      are_three_keys = first != second and first != stroke.key and second != stroke.key
+      are_three_keys and (shift_then_altgr or altgr_then_shift)
+    }
+  }
+}
+
+// Returns the level that a stroke's tap lands on, or none if the stroke can't be made.
+pub fn level_of(layout: Layout, language: Language, stroke: Stroke) -> Level? {
+  claim every level: Level {
+    (result == level) == holds_keys_for(layout, Layer { language, level }, stroke)
+  }
+
+  if uses_a_key_twice(stroke) { return none }
+  level_held(layout, language, stroke.held)
+}
+
+pub fn action_of(layout: Layout, language: Language, stroke: Stroke) -> Action {
+  level = level_of(layout, language, stroke) else return :empty
+  layout.action(stroke.key, Layer { language, level })
+}
+
+// What one character key types, by itself or after an accent key.
+pub data Piece { char: Char, mark: Char? = none }
+
+pub spec fn Piece.text(self) -> [Char] {
+  if @mark is some(mark) { [@char, mark] } else { [@char] }
+}
+
+// What an accent key types before a space.
+table standing_alone(accent: Char) -> Char {
+  '\u{300}' => '`'
+  '\u{301}' => '´'
+  '\u{302}' => '^'
+  '\u{303}' => '~'
+  '\u{308}' => '¨'
+  else      => accent
+}
+
+// Unicode composes no Hebrew letter with its point, so those come out as two characters.
+pub fn accented(accent: Accent, char: Char) -> Piece {
+  if char == ' ' { return Piece { char: standing_alone(accent) } }
+  if unicode.compose_chars(char, accent) is some(composed) { return Piece { char: composed } }
+  Piece { char, mark: accent }
+}
+
+// `accent` is waiting for the next press.
+pub spec data Typed { language: Language, accent: Accent? = none, text: List<Char> }
+
+// Returns none for a stroke that does nothing, or that wastes an accent.
+pub spec fn after_stroke(layout: Layout, before: Typed, stroke: Stroke) -> Typed? {
+  level = try level_of(layout, before.language, stroke)
+  match (before.accent, layout.action(stroke.key, Layer { language: before.language, level })) {
+    (none, :character(char)) => Typed { ..before, text: before.text + [char] }
+    (none, :accent(accent)) => Typed { ..before, accent }
+    (none, :switch) => Typed { ..before, language: before.language.other() }
+    (some(accent), :character(char)) => Typed {
+      language: before.language,
+      text: before.text + accented(accent, char).text(),
+    }
+    else => none
+  }
+}
+
+pub spec fn after_strokes(layout: Layout, strokes: [Stroke]) -> Typed? {
+  last = strokes.last() else return Typed { language: :english, text: [] }
+  after_stroke(layout, try after_strokes(layout, strokes[..strokes.size - 1]), last)
+}
+
+// Starting in English, every stroke can be made, and together they type exactly this text.
+pub spec fn types(layout: Layout, strokes: [Stroke], text: [Char]) -> Bool {
+  after_strokes(layout, strokes) is some(typed) and typed.accent is none and typed.text == text
+}
