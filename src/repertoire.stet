@@ -1,0 +1,146 @@
+// All that a layout can type, and the cheapest way to type each piece of text in each language.
+import ./board { Held, Key, Stroke }
+import ./layout { Action, Cell, Language, Layer, Layout }
+import ./typing { Piece, accented, action_of, after_strokes, level_held, level_of, types }
+
+// A character's stroke, and the accent key that comes before it, if any.
+pub data Way { accent: Stroke? = none, stroke: Stroke }
+
+pub fn Way.effort(self) -> Int { @stroke.effort() + (@accent?.effort() else 0) }
+
+pub spec fn Way.strokes(self) -> [Stroke] {
+  if @accent is some(accent) { [accent, @stroke] } else { [@stroke] }
+}
+
+pub spec fn Way.gives(self, layout: Layout, language: Language, piece: Piece) -> Bool {
+  :character(char) = action_of(layout, language, @stroke) else return false
+  first = @accent else return piece == Piece { char }
+  action_of(layout, language, first) is :accent(accent) and piece == accented(accent, char)
+}
+
+// What can be done without leaving one language.
+data Options { switch: Stroke?, ways: Map<Piece, Way> }
+
+spec fn Options.all_work(self, layout: Layout, language: Language) -> Bool {
+  (if @switch is some(stroke) { action_of(layout, language, stroke) is :switch } else { true })
+    and every piece, way in @ways { way.gives(layout, language, piece) }
+}
+
+pub type Repertoire { pub readonly layout: Layout, english: Options, hebrew: Options }
+  claim @english.all_work(@layout, :english), @hebrew.all_work(@layout, :hebrew)
+
+// Every key, under each way of holding this language's modifiers.
+fn candidate_strokes(layout: Layout, language: Language) -> List<Stroke> {
+  var holds: List<Held> = [:nothing]
+  for first in Key.all {
+    if level_held(layout, language, :one(first)) is none { continue }
+    holds.push(:one(first))
+    for second in Key.all {
+      if level_held(layout, language, :two(first, second)) is none { continue }
+      holds.push(:two(first, second))
+    }
+  }
+
+  holds.flat_map(held => Key.all.map(key => Stroke { held, key }))
+}
+
+fn cheapest_strokes(layout: Layout, language: Language) -> Map<Action, Stroke> {
+  claim every action, stroke in result { action_of(layout, language, stroke) == action }
+
+  var cheapest = Map<Action, Stroke>()
+  for stroke in candidate_strokes(layout, language) {
+    action = action_of(layout, language, stroke)
+    if cheapest.get(action) is some(best) and best.effort() <= stroke.effort() { continue }
+    cheapest[action] = stroke
+  }
+
+  cheapest
+}
+
+fn keep_if_cheaper(edit ways: Map<Piece, Way>, piece: Piece, way: Way) {
+  if ways.get(piece) is some(best) and best.effort() <= way.effort() { return }
+  ways[piece] = way
+}
+
+fn Options.new(layout: Layout, language: Language) -> Options {
+  claim result.all_work(layout, language)
+
+  strokes = cheapest_strokes(layout, language)
+  var ways = Map<Piece, Way>()
+  for action, stroke in strokes {
+    :character(char) = action else continue
+    keep_if_cheaper(edit ways, Piece { char }, Way { stroke })
+    for first_action, first in strokes {
+      :accent(accent) = first_action else continue
+      keep_if_cheaper(edit ways, accented(accent, char), Way { accent: first, stroke })
+    }
+  }
+
+  Options { switch: strokes.get(:switch), ways }
+}
+
+pub fn Repertoire.new(layout: Layout) -> Repertoire {
+  claim result.layout == layout
+
+  Repertoire { layout, english: Options(layout, :english), hebrew: Options(layout, :hebrew) }
+}
+
+pub fn Repertoire.switch_from(self, language: Language) -> Stroke? {
+  claim if result is some(stroke) { action_of(@layout, language, stroke) is :switch }
+
+  match language {
+    :english => @english.switch
+    :hebrew => @hebrew.switch
+  }
+}
+
+pub fn Repertoire.way_to(self, language: Language, piece: Piece) -> Way? {
+  claim if result is some(way) { way.gives(@layout, language, piece) }
+
+  match language {
+    :english => @english.ways.get(piece)
+    :hebrew => @hebrew.ways.get(piece)
+  }
+}
+
+pub fn Repertoire.is_available(self, piece: Piece) -> Bool {
+  // What counts as available can really be typed, with every key that's needed on the way.
+  claim if result {
+    any strokes: [Stroke] { types(@layout, strokes, piece.text()) }
+  }
+
+  if @way_to(:english, piece) is some(way) {
+    proof way_adds_its_piece(@layout, [], way, piece)
+    prove types(@layout, way.strokes(), piece.text())
+    return true
+  }
+
+  switch = @switch_from(:english) else return false
+  way = @way_to(:hebrew, piece) else return false
+  proof way_adds_its_piece(@layout, [switch], way, piece)
+  prove types(@layout, [switch] + way.strokes(), piece.text())
+  true
+}
+
+pub proof fn way_adds_its_piece(layout: Layout, strokes: [Stroke], way: Way, piece: Piece) {
+  require after_strokes(layout, strokes) is some(before)
+    and before.accent is none
+    and way.gives(layout, before.language, piece)
+  claim after_strokes(layout, strokes) is some(before)
+    and after_strokes(layout, strokes + way.strokes())
+      == typing.Typed { ..before, text: before.text + piece.text() }
+}
+
+// The cells that a tap can land on, starting from English.
+pub fn Repertoire.reachable_cells(self) -> Set<Cell> {
+  var cells = Set<Cell>()
+  for language in Language.all {
+    if language is :hebrew and @english.switch is none { continue }
+    for stroke in candidate_strokes(@layout, language) {
+      level = level_of(@layout, language, stroke) else continue
+      cells.add(Cell { key: stroke.key, layer: Layer { language, level } })
+    }
+  }
+
+  cells
+}
