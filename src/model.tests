@@ -1,0 +1,132 @@
+// A slow model of a typist, written from README.md. It tries every chord of a few keys, one press
+// at a time, and shares no rules with the search.
+import random
+import ./board { Key, Stroke }
+import ./layout { Action, Language, Layer, Layout, Level, layers }
+
+// Two of these share a finger, so that they can clash.
+table Spot | key: Key | finger: Int | effort: Int {
+  f        | :f       | 1           | 1
+  b        | :b       | 1           | 5
+  j        | :j       | 2           | 1
+  l        | :l       | 3           | 2
+  equals   | :equals  | 4           | 9
+}
+
+const letters = ['e', 'é', '\u{5d1}', '\u{5bc}', ' ']
+
+const other_actions: List<Action> = [
+  :switch,
+  :shift,
+  :altgr,
+  :accent('\u{301}'),
+  :accent('\u{5bc}'),
+]
+
+const actions = other_actions + letters.map(letter => Action.character(letter))
+
+data Typist { is_hebrew: Bool = false, accent: Char? = none, typed: Text = "" }
+
+fn chord_effort(chord: [Spot]) -> Int {
+  has_clash = Set.of(chord.map(spot => spot.finger)).size < chord.size
+  chord.sum(spot => spot.effort) + if has_clash { 6 } else { 0 }
+}
+
+fn with_accent(accent: Char, char: Char) -> Text {
+  match (accent, char) {
+    ('\u{301}', 'e') => "é"
+    ('\u{301}', ' ') => "´"
+    (_, ' ') => "{accent}"
+    else => "{char}{accent}"
+  }
+}
+
+fn press(layout: Layout, typist: Typist, chord: [Spot]) -> Typist? {
+  if Set.of(chord).size < chord.size { return none }
+  language: Language = if typist.is_hebrew { :hebrew } else { :english }
+  var level = 0
+  for spot in chord[..chord.size - 1] {
+    match layout.action(spot.key, Layer { language, level: Level.all[level] }) {
+      :shift if level % 2 == 0 => level += 1
+      :altgr if level < 2 => level += 2
+      else => return none
+    }
+  }
+
+  match layout.action(chord[chord.size - 1].key, Layer { language, level: Level.all[level] }) {
+    :character(char) => {
+      added = if typist.accent is some(accent) { with_accent(accent, char) } else { "{char}" }
+      Typist { is_hebrew: typist.is_hebrew, typed: typist.typed + added }
+    }
+    :accent(accent) if typist.accent is none => Typist { ..typist, accent }
+    :switch if typist.accent is none => Typist { ..typist, is_hebrew: not typist.is_hebrew }
+    else => none
+  }
+}
+
+fn all_chords() -> List<List<Spot>> {
+  var chords = List<List<Spot>>()
+  for a in Spot.all {
+    chords.push([a])
+    for b in Spot.all {
+      chords.push([a, b])
+      for c in Spot.all { chords.push([a, b, c]) }
+    }
+  }
+
+  chords
+}
+
+const every_chord = all_chords()
+
+pub fn least_effort(layout: Layout, text: Str) -> Int? {
+  var best = Map.of_pairs([(Typist {}, 0)]), waiting: List<Typist> = [Typist {}]
+  while waiting.pop() is some(typist) {
+    for chord in every_chord {
+      next = press(layout, typist, chord) else continue
+      effort = best[typist] + chord_effort(chord)
+      if text.starts_with(next.typed) and not (best.get(next) is some(known) and known <= effort) {
+        best[next] = effort
+        waiting.push(next)
+      }
+    }
+  }
+
+  [false, true].filter_map(is_hebrew => best.get(Typist { is_hebrew, typed: text })).min()
+}
+
+// Returns what the strokes type, and their effort.
+pub fn play(layout: Layout, strokes: [Stroke]) -> (Text, Int)? {
+  var typist = Typist {}, effort = 0
+  for stroke in strokes {
+    var chord = List<Spot>()
+    for key in stroke.keys() {
+      chord.push(try Spot.all.first_where(spot => spot.key == key))
+    }
+
+    typist = try press(layout, typist, chord)
+    effort += chord_effort(chord)
+  }
+
+  if typist.accent is none { (typist.typed, effort) } else { none }
+}
+
+// Fills most cells of the model's keys, so that layers often depend on each other.
+pub fn random_layout(edit rng: random.Rng) -> Layout {
+  var layout = Layout.blank()
+  for spot in Spot.all {
+    for layer in layers {
+      if rng.below(5) > 0 {
+        layout.assign(spot.key, layer, actions[rng.below(actions.size)])
+      }
+    }
+  }
+
+  layout
+}
+
+pub fn random_text(edit rng: random.Rng) -> Text {
+  var text = ""
+  for _ in 0..rng.below(7) { text.push_char(letters[rng.below(letters.size)]) }
+  text
+}

@@ -1,0 +1,97 @@
+// Finds the cheapest key sequence for a text. The easiest way to type one character may leave the
+// keyboard in the wrong language for the next, so the search works back from the end of the text.
+import ./board { Stroke }
+import ./layout { Language, Layout }
+import ./repertoire { Repertoire, Way, way_adds_its_piece }
+import ./typing { Piece, Typed, action_of, after_strokes, types }
+
+// For each language, the least effort that finishes the text from one position, if any does.
+type Efforts = [Int?; 2]
+
+// Types one piece, after a switch if there is one. `total` also covers the rest of the text.
+data Move { switch: Stroke?, way: Way, piece: Piece, total: Int }
+
+spec fn Move.works(self, layout: Layout, language: Language, text: [Char], at: Int) -> Bool {
+  end = at + @piece.text().size
+  if not (0 <= at and end <= text.size and text[at..end] == @piece.text()) { return false }
+  switch = @switch else return @way.gives(layout, language, @piece)
+  action_of(layout, language, switch) is :switch and @way.gives(layout, language.other(), @piece)
+}
+
+// A tie goes to the first.
+fn cheaper(first: Move?, second: Move?) -> Move? {
+  a = first else return second
+  b = second else return first
+  if a.total <= b.total { a } else { b }
+}
+
+fn move_for(repertoire: Repertoire, language: Language, piece: Piece, afterward: Efforts) -> Move? {
+  way = try repertoire.way_to(language, piece)
+  Move { switch: none, way, piece, total: way.effort() + try afterward[Int(language)] }
+}
+
+fn best_without_switch(
+  repertoire: Repertoire,
+  text: [Char],
+  efforts: [Efforts],
+  at: Size,
+  language: Language,
+) -> Move? {
+  alone = move_for(repertoire, language, Piece { char: text[at] }, efforts[at + 1])
+  mark = text.get(at + 1) else return alone
+  cheaper(alone, move_for(repertoire, language, Piece { char: text[at], mark }, efforts[at + 2]))
+}
+
+// `efforts` has to be filled in for the positions after `at`.
+fn best_move(
+  repertoire: Repertoire,
+  text: [Char],
+  efforts: [Efforts],
+  at: Size,
+  language: Language,
+) -> Move? {
+  claim if result is some(move) { move.works(repertoire.layout, language, text, at) }
+
+  staying = best_without_switch(repertoire, text, efforts, at, language)
+  switch = repertoire.switch_from(language) else return staying
+  leaving = best_without_switch(repertoire, text, efforts, at, language.other()) else return staying
+  cheaper(staying, Move { ..leaving, switch, total: switch.effort() + leaving.total })
+}
+
+fn least_efforts(repertoire: Repertoire, text: [Char]) -> List<Efforts> {
+  finished: Efforts = [0, 0]
+  var efforts = List.filled(text.size + 1, finished)
+  for at in reverse 0..text.size {
+    efforts[at] = [
+      best_move(repertoire, text, efforts, at, :english)?.total,
+      best_move(repertoire, text, efforts, at, :hebrew)?.total,
+    ]
+  }
+
+  efforts
+}
+
+// Starts in English, and may end in either language. Returns none if the text can't be typed.
+pub fn cheapest_sequence(repertoire: Repertoire, text: [Char]) -> List<Stroke>? {
+  claim if result is some(found) { types(repertoire.layout, found, text) }
+
+  efforts = least_efforts(repertoire, text)
+  var strokes = List<Stroke>(), language = Language.english, at: Size = 0
+  while at < text.size {
+    invariant at <= text.size
+    invariant after_strokes(repertoire.layout, strokes) == Typed { language, text: text[..at] }
+
+    move = try best_move(repertoire, text, efforts, at, language)
+    if move.switch is some(switch) {
+      strokes.push(switch)
+      language = language.other()
+    }
+
+    proof way_adds_its_piece(repertoire.layout, strokes, move.way, move.piece)
+    if move.way.accent is some(accent) { strokes.push(accent) }
+    strokes.push(move.way.stroke)
+    at += if move.piece.mark is none { 1 } else { 2 }
+  }
+
+  strokes
+}
