@@ -1,0 +1,154 @@
+// Retypes every message on a layout, and counts what that took.
+import ./board { Finger, Key, Stroke }
+import ./layout { Cell, Language, Layout, layers }
+import ./repertoire { Repertoire }
+import ./search { cheapest_sequence }
+import ./typing { Piece, action_of, types }
+
+pub type Outcome =
+  | typed(List<Stroke>)
+  | lacks(List<Char>)  // Has an item for each time that such a character occurs.
+  | stranded           // Every character is available, but there's no way back to English.
+
+pub data Message { text: Text, outcome: Outcome }
+
+// How many times each stroke was made in each language.
+pub type Usage = Map<(Language, Stroke), Int>
+
+// These cover only the messages that could be typed.
+pub data Totals {
+  effort: Int = 0,
+  strokes: Int = 0,
+  awkward: Int = 0,
+  switches: Int = 0,
+  presses: Map<Key, Int> = Map(),  // Holding a key counts as pressing it.
+}
+
+pub fn Totals.load_on(self, finger: Finger) -> Int {
+  @presses.entry_list().filter(entry => entry.key.finger == finger).sum(entry => entry.value)
+}
+
+// A character that can't be typed. If it's in the table at all, `cell` says where.
+pub data Missing { char: Char, count: Int, first_line: Int, cell: Cell? }
+
+pub type Replay {
+  pub readonly layout: Layout,
+  pub readonly messages: List<Message>,
+  pub readonly usage: Usage,
+  pub readonly totals: Totals,
+  pub readonly missing: List<Missing>,  // The commonest comes first.
+  pub readonly impossible_lines: List<Int>,
+  pub readonly stranded_lines: List<Int>,
+  pub readonly reachable: Set<Cell>,
+}
+  claim every message in @messages { message.is_exact(@layout) }
+
+spec fn Message.is_exact(self, layout: Layout) -> Bool {
+  :typed(strokes) = @outcome else return true
+  types(layout, strokes, @text.char_list())
+}
+
+pub fn Replay.new(layout: Layout, texts: [Text]) -> Replay {
+  claim result.layout == layout and result.texts() == texts
+
+  repertoire = Repertoire(layout)
+  messages = texts.map(text => retype(repertoire, text))
+  usage = count_usage(layout, messages)
+  Replay {
+    layout,
+    usage,
+    totals: add_up(layout, usage),
+    missing: list_missing(layout, messages),
+    impossible_lines: lines_where(messages, outcome => not outcome is :typed(_)),
+    stranded_lines: lines_where(messages, outcome => outcome is :stranded),
+    reachable: repertoire.reachable_cells(),
+    messages,
+  }
+}
+
+pub fn Replay.texts(self) -> List<Text> { @messages.map(message => message.text) }
+
+fn retype(repertoire: Repertoire, text: Str) -> Message {
+  claim result.text == text and result.is_exact(repertoire.layout)
+
+  chars = text.char_list()
+  if cheapest_sequence(repertoire, chars) is some(strokes) {
+    return Message { text, outcome: :typed(strokes) }
+  }
+
+  lacking = unavailable_chars(repertoire, chars)
+  Message { text, outcome: if lacking.is_empty() { :stranded } else { :lacks(lacking) } }
+}
+
+fn unavailable_chars(repertoire: Repertoire, chars: [Char]) -> List<Char> {
+  var lacking = List<Char>()
+  for at, char in chars {
+    if repertoire.is_available(Piece { char }) { continue }
+    if at > 0 and repertoire.is_available(Piece { char: chars[at - 1], mark: char }) { continue }
+    lacking.push(char)
+  }
+
+  lacking
+}
+
+fn count_usage(layout: Layout, messages: [Message]) -> Usage {
+  var usage: Usage = Map()
+  for message in messages {
+    :typed(strokes) = message.outcome else continue
+    var language = Language.english
+    for stroke in strokes {
+      usage.increment((language, stroke))
+      if action_of(layout, language, stroke) is :switch { language = language.other() }
+    }
+  }
+
+  usage
+}
+
+fn add_up(layout: Layout, usage: Usage) -> Totals {
+  var totals = Totals {}
+  for (language, stroke), count in usage {
+    totals.effort += count * stroke.effort()
+    totals.strokes += count
+    if stroke.is_awkward() { totals.awkward += count }
+    if action_of(layout, language, stroke) is :switch { totals.switches += count }
+    for key in stroke.keys() { totals.presses.get_or_insert(key, 0) += count }
+  }
+
+  totals
+}
+
+fn list_missing(layout: Layout, messages: [Message]) -> List<Missing> {
+  var by_char = Map<Char, Missing>()
+  for index, message in messages {
+    :lacks(chars) = message.outcome else continue
+    for char in chars {
+      edit missing = by_char.get_or_insert_by(char, () => {
+        Missing { char, count: 0, first_line: index + 1, cell: find_cell(layout, char) }
+      })
+
+      missing.count += 1
+    }
+  }
+
+  by_char.values().sorted_by(missing => -missing.count)
+}
+
+fn find_cell(layout: Layout, char: Char) -> Cell? {
+  for key in Key.all {
+    for layer in layers {
+      if layout.action(key, layer) == :character(char) { return Cell { key, layer } }
+    }
+  }
+
+  none
+}
+
+fn lines_where(messages: [Message], matches: fn(Outcome) -> Bool) -> List<Int> {
+  var lines = List<Int>()
+  for index, message in messages {
+    if matches(message.outcome) { lines.push(index + 1) }
+  }
+
+  lines
+}

@@ -1,0 +1,49 @@
+import random
+import ./helpers { layout_of }
+import ./layout { Layer }
+import ./model
+import ./plain_table { standard }
+
+test "the totals for two messages, worked out by hand" {
+  // These are RShift+A Y Enter, and Caps T Caps F.
+  totals = Replay(standard(), ["Ay\n", "\u{5d0}f"]).totals
+  expect totals.effort == (8 + 5 + 7) + (5 + 3 + 5 + 1)
+  expect (totals.strokes, totals.awkward, totals.switches) == (7, 2, 2)
+  expect Finger.all.map(finger => totals.load_on(finger)) == [3, 0, 0, 2, 0, 2, 0, 0, 1, 0]
+}
+
+test "an empty sample takes no effort" { expect Replay(standard(), []).totals == Totals {} }
+
+test "a message that lacks a character gets no sequence, and isn't counted" {
+  replay = Replay(layout_of(["F en a", "J en+shift b"]), ["a", "ac", "bab", "b"])
+  cell = Cell { key: :j, layer: Layer { language: :english, level: :shift } }
+  expect replay.impossible_lines == [2, 3, 4] and replay.totals.effort == 1
+  expect replay.missing == [
+    Missing { char: 'b', count: 3, first_line: 3, cell },
+    Missing { char: 'c', count: 1, first_line: 2, cell: none },
+  ]
+}
+
+test "an accent key gives a letter one point, and not a second" {
+  replay = Replay(layout_of(["F en bet", "J en dead-dagesh"]), ["\u{5d1}\u{5bc}\u{5bc}"])
+  expect replay.messages[0].outcome == :lacks(['\u{5bc}'])
+}
+
+test "a switch that only goes one way strands the typist" {
+  replay = Replay(layout_of(["Caps en Switch", "F en a", "J he b"]), ["ab", "ba"])
+  expect replay.stranded_lines == [2] and replay.impossible_lines == [2] and replay.missing == []
+}
+
+test "a message is only called stranded if a way back to English would mend it" {
+  var rng = random.new(2), stranded_count = 0
+  for _ in 0..1000 {
+    var layout = model.random_layout(edit rng)
+    text = model.random_text(edit rng)
+    if Replay(layout, [text]).stranded_lines.is_empty() { continue }
+    stranded_count += 1
+    layout.assign(:caps, Layer { language: :hebrew, level: :base }, :switch)
+    expect Replay(layout, [text]).impossible_lines == []
+  }
+
+  expect stranded_count > 0
+}
