@@ -20,6 +20,8 @@ pub data Layer { language: Language, level: Level }
 pub const layers: List<Layer> =
   Language.all.flat_map(language => Level.all.map(level => Layer { language, level }))
 
+pub fn Layer.column(self) -> Int { Int(@language) * Level.all.size + Int(@level) }
+
 pub fn Layer.label(self) -> Text {
   if @level is :base { @language.code } else { "{@language.code}+{@level.name}" }
 }
@@ -38,6 +40,8 @@ pub type Action =
   | switch  // Changes to the other language.
 
 pub data Cell { key: Key, layer: Layer }
+
+pub fn Cell.label(self) -> Text { "{@key.label} in {@layer.label()}" }
 
 type Row { is_pinned: Bool = false, actions: [[Action; 4]; 2] = [[:empty; 4]; 2] }
 

@@ -15,6 +15,10 @@ pub table Problem | message: LogLine {
 
 pub data Mistake { line_number: Int, problem: Problem }
 
+pub Mistake is Shown {
+  fn text(self) -> LogLine { "line {@line_number} of the layout: {@problem.message}" }
+}
+
 const heading: List<Text> = ["key", "pin"] + layers.map(layer => layer.label())
 
 const standard_table: Str = embed "standard.txt"
