@@ -1,12 +1,17 @@
 // The designer's session, and what they can do in it. This module knows nothing about the screen.
 import ./board { Key, key_count }
-import ./layout { Cell, Layout, layers }
-import ./replay { Replay }
+import ./layout { Action, Cell, Layout, layers }
+import ./replay { Replay, Totals }
 
 pub type App {
   // The layout is kept only inside its replay, so the figures can't be for some other layout.
   pub readonly replay: Frozen<Replay>,
   pub readonly cursor: Cell = Cell { key: :q, layer: layers[0] },
+  // The first of two cells that are to be exchanged.
+  pub readonly marked: Cell? = none,
+  // The totals before the last edit, if they were for the same messages.
+  pub readonly earlier_totals: Totals? = none,
+  history: List<Frozen<Layout>> = [],
 }
 
 pub fn App.new(layout: Layout, messages: [Text]) -> App {
@@ -19,4 +24,49 @@ pub fn App.move_cursor(edit self, rows: Int, columns: Int) {
     key: Key.all[(Int(@cursor.key) + rows).clamp(0, key_count - 1)],
     layer: layers[(@cursor.layer.column() + columns).clamp(0, layers.size - 1)],
   }
+}
+
+pub fn App.assign(edit self, action: Action) {
+  var layout = copy @replay.layout
+  layout.assign(@cursor.key, @cursor.layer, action)
+  @change_to(layout)
+}
+
+pub fn App.toggle_pin(edit self) {
+  var layout = copy @replay.layout
+  layout.set_pinned(@cursor.key, not layout.is_pinned(@cursor.key))
+  @change_to(layout)
+}
+
+pub fn App.mark_or_exchange(edit self) {
+  other = @marked.take() else {
+    @marked = @cursor
+    return
+  }
+
+  var layout = copy @replay.layout
+  layout.assign(@cursor.key, @cursor.layer, @replay.layout.action(other.key, other.layer))
+  layout.assign(other.key, other.layer, @replay.layout.action(@cursor.key, @cursor.layer))
+  @change_to(layout)
+}
+
+pub fn App.unmark(edit self) { @marked = none }
+
+pub fn App.undo(edit self) {
+  if @history.pop() is some(layout) { @retype_on(layout.value) }
+}
+
+fn App.change_to(edit self, layout: Layout) {
+  if layout == @replay.layout { return }
+  @history.push(Frozen.of(@replay.layout))
+  @retype_on(layout)
+}
+
+fn App.retype_on(edit self, layout: Layout) {
+  retyped = Replay(layout, @replay.texts())
+
+  // Otherwise an edit that made messages impossible would seem to save effort.
+  is_comparable = retyped.impossible_lines == @replay.impossible_lines
+  @earlier_totals = if is_comparable { @replay.totals } else { none }
+  @replay = Frozen.of(retyped)
 }

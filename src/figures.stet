@@ -21,17 +21,30 @@ pub fn show(app: App) {
 
 fn show_totals(app: App) {
   totals = app.replay.totals
-  show_total("Effort", totals.effort)
-  show_total("Strokes", totals.strokes)
-  show_total("Awkward", totals.awkward)
-  show_total("Switches", totals.switches)
+  earlier = app.earlier_totals
+  show_total("Effort", totals.effort, earlier?.effort)
+  show_total("Strokes", totals.strokes, earlier?.strokes)
+  show_total("Awkward", totals.awkward, earlier?.awkward)
+  show_total("Switches", totals.switches, earlier?.switches)
 
   count = app.replay.messages.size
   typed_count = count - app.replay.impossible_lines.size
   ui.label("in {typed_count} of {count.with_noun("message", "messages")}", style: styles.muted)
 }
 
-fn show_total(title: Str, value: Int) { ui.label(title.pad_end(9) + value.with_commas()) }
+fn show_total(title: Str, value: Int, earlier: Int?) {
+  ui.row(gap: 1, () => {
+    ui.label(title.pad_end(9) + value.with_commas())
+    before = earlier else return
+    if value > before {
+      ui.label("(+{(value - before).with_commas()})", style: styles.bad)
+    }
+
+    if value < before {
+      ui.label("(-{(before - value).with_commas()})", style: styles.good)
+    }
+  })
+}
 
 // The busiest finger fills its bar.
 fn show_hand(hand: Str, fingers: [Finger], totals: Totals) {

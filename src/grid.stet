@@ -45,7 +45,12 @@ fn draw_layer(edit frame: Frame, app: App, layer: Layer, keys: [Key], left: Int,
   for row, key in keys {
     cell = Cell { key, layer }
     name = names.of_action(app.replay.layout.action(key, layer))
-    style = Style { ..style_of(app.replay, cell), reverse: cell == app.cursor }
+    style = Style {
+      ..style_of(app.replay, cell),
+      reverse: cell == app.cursor,
+      underline: cell == app.marked,
+    }
+
     frame.put(left, heading_rows + row, unicode.fit(name, min(width, frame.columns - left)), style)
   }
 }

@@ -24,9 +24,9 @@ Options is cli.Cli { layout as "LAYOUT", sample as "SAMPLE" }
 const time_to_stop = 5s
 
 // Takes over the terminal, runs the view until it ends, and then puts the terminal back.
-fn run_on_screen(edit app: App) -> ui.Ending {
+fn run_on_screen(edit state: view.State) -> ui.Ending {
   (ending, received) = terminal.full_screen(time_to_stop, screen => with ScreenIo = screen.io() {
-    ui.run(edit app, (edit draft, edit provider) => with ui.View = edit provider {
+    ui.run(edit state, (edit draft, edit provider) => with ui.View = edit provider {
       view.show(edit draft)
     })
   })
@@ -48,8 +48,9 @@ fn load(options: Options) -> App {
 
 fn main() -> u8 {
   options = cli.read<Options>("keyboard") catch e { return cli.report(e) }
-  var app = load(options) catch e { return io.report(1, "keyboard: {e}") }
-  ending = run_on_screen(edit app) catch e {
+  app = load(options) catch e { return io.report(1, "keyboard: {e}") }
+  var state = view.State(app)
+  ending = run_on_screen(edit state) catch e {
     return io.report(1, "keyboard: can't use the terminal: {e}")
   }
 

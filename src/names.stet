@@ -87,3 +87,16 @@ pub fn parse_action(word: Str) -> Action? {
     else => :character(try parse_char(word))
   }
 }
+
+// The names of actions that have `part` in them, with those that start with it first.
+pub fn matching(part: Str) -> List<Text> {
+  var actions: List<Action> = [:shift, :altgr, :switch]
+  actions += named.map(((char, _)) => Action.character(char))
+  actions += named.filter_map(((char, _)) => Accent.of(char)).map(accent => Action.accent(accent))
+
+  lowered = part.lower_ascii()
+  actions
+    .map(action => of_action(action))
+    .filter(name => name.lower_ascii().contains(lowered))
+    .sorted_by(name => (not name.lower_ascii().starts_with(lowered), name.size))
+}

@@ -39,3 +39,6 @@ test "Hebrew in running text is spelled out in the order that it's typed" {
   expect spell("\u{5db}\u{5df}, x[0] \u{5dc}\u{5d0}") == "⟨kaf final-nun⟩, x[0] ⟨lamed alef⟩"
   expect spell("") == ""
 }
+
+expect matching("Acu") == ["acute", "dead-acute"]
+expect matching("shi").first_items(3) == ["shin", "Shift", "shin-dot"]

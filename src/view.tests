@@ -1,17 +1,22 @@
 // A Session runs the view with no terminal.
 import extra/tui
 import ./helpers { layout_of }
+import ./layout { Layout }
 import ./plain_table { standard }
 
 const down = "\x1b[B"
 const right = "\x1b[C"
 
-type Screen { app: App, session: ui.Session = ui.Session.new((80, 24)) }
+type Screen { state: State, session: ui.Session = ui.Session.new((80, 24)) }
 
-fn standard_screen() -> Screen { Screen { app: App(standard(), ["qq \u{5d0}\n", "f"]) } }
+fn Screen.new(layout: Layout, messages: [Text]) -> Screen {
+  Screen { state: State(App(layout, messages)) }
+}
+
+fn standard_screen() -> Screen { Screen(standard(), ["qq \u{5d0}\n", "f"]) }
 
 fn Screen.frame(edit self) -> tui.Frame {
-  @session.render((edit provider) => with ui.View = edit provider { show(edit @app) })
+  @session.render((edit provider) => with ui.View = edit provider { show(edit @state) })
 }
 
 // Returns what's then on the screen, with each run of spaces made into one.
@@ -30,7 +35,7 @@ test "the first screen has the table, the totals and the finger load" {
 }
 
 test "the cursor stays in view, and stops at the table's corner" {
-  var screen = Screen { app: App(layout_of(["RAlt he+both tav", "` en x"]), []) }
+  var screen = Screen(layout_of(["RAlt he+both tav", "` en x"]), [])
   screen.session.resize(each((80, 24), (30, 16), (200, 80)))
   _ = screen.press(down.repeat(60) + right.repeat(9))
   expect screen.highlighted() == "tav"
@@ -39,7 +44,44 @@ test "the cursor stays in view, and stops at the table's corner" {
 }
 
 test "a character on a layer that can't be reached is impossible" {
-  var screen = Screen { app: App(layout_of(["Q en+shift alef"]), ["\u{5d0}"]) }
+  var screen = Screen(layout_of(["Q en+shift alef"]), ["\u{5d0}"])
   expect screen.press(right)
     .contains(each("Impossible: alef", "alef (unavailable", "0 of 1 message"))
+}
+
+test "clearing a cell retypes the sample, and a lost message doesn't look like a saving" {
+  var screen = standard_screen()
+  text = screen.press("\x7f")
+  expect text.contains("Impossible: q") and text.contains("1 of 2") and not text.contains("(-")
+  expect screen.press("u").contains("Effort 27")
+}
+
+// The sample has two q's, which take an effort of 5 each on Q, and 1 on D.
+test "an exchange shows what it saved" {
+  var screen = standard_screen()
+  expect screen.press("x" + down.repeat(16)).contains("exchanges this cell with Q in en")
+  expect screen.press("x").contains(each("D in en: q", "Effort 19 (-8)"))
+  expect screen.press("u").contains(each("D in en: d", "Effort 27 (+8)"))
+}
+
+test "a cell takes a character or a name" {
+  (typed, name) =
+    each(("q", "q"), (" ", "space"), ("\u{5dd}", "final-mem"), ("dead-tilde", "dead-tilde"))
+  var screen = standard_screen()
+  expect screen.press("{right}\r{typed}").contains("│ {name} │")
+  expect screen.press("\r").contains("Q in en+shift: {name} (")
+}
+
+test "an unknown name is refused, and Escape leaves the cell alone" {
+  var screen = standard_screen()
+  expect screen.press("\rfinal").contains("final-kaf final-mem")
+  expect screen.press("\r").contains("That isn't one character")
+  expect not screen.press("\x1b").contains("Assign")
+    and screen.state.app.replay.layout == standard()
+}
+
+test "p pins a key, and unpins it" {
+  var screen = standard_screen()
+  expect screen.press("p").contains("Q pin q Q")
+  expect screen.press("p").contains("Q q Q")
 }
