@@ -6,8 +6,7 @@ import io
 import screen_io { ScreenIo }
 import terminal
 import extra/term_ui as ui
-import ./app { App }
-import ./layout { Layout }
+import ./layout_file { LayoutFile }
 import ./plain_table
 import ./sample
 import ./view
@@ -36,26 +35,26 @@ fn run_on_screen(edit state: view.State) -> ui.Ending {
   ending
 }
 
-fn load_layout(path: Path) -> Layout? {
-  text = io.read_text(path) catch io.Error { reason: :missing, .. } { return none }
-  plain_table.parse(text)
+fn load(options: Options) -> view.State {
+  file = LayoutFile.open(options.layout.path())
+  view.State(file, sample.split_messages(io.read_text(options.sample.path())))
 }
 
-fn load(options: Options) -> App {
-  layout = load_layout(options.layout.path()) else plain_table.standard()
-  App(layout, sample.split_messages(io.read_text(options.sample.path())))
+fn print_unsaved_edits(state: view.State) {
+  if not state.has_unsaved_edits() { return }
+  Console.print(plain_table.format(state.app.replay.layout))
+  Log.line("keyboard: the layout wasn't saved, so it's printed above")
 }
 
-fn main() -> u8 {
+pub fn main() -> u8 {
   options = cli.read<Options>("keyboard") catch e { return cli.report(e) }
-  app = load(options) catch e { return io.report(1, "keyboard: {e}") }
-  var state = view.State(app)
+  var state = load(options) catch e { return io.report(1, "keyboard: {e}") }
   ending = run_on_screen(edit state) catch e {
+    print_unsaved_edits(state)
     return io.report(1, "keyboard: can't use the terminal: {e}")
   }
 
-  match ending {
-    :quit => 0
-    :interrupted => 130  // as a shell reports Ctrl-C
-  }
+  if ending is :quit { return 0 }
+  print_unsaved_edits(state)
+  130  // as a shell reports Ctrl-C
 }

@@ -1,16 +1,83 @@
 // The whole screen, and the keys that work on every page.
+import io
 import extra/term_ui as ui
 import ./app { App }
+import ./layout_file { ChangedElsewhere, LayoutFile }
 import ./layout_page
+import ./names
+import ./styles
 
-pub type State { pub readonly app: App, draft: layout_page.Draft? = none }
+type Alert = unsaved_at_quit | changed_elsewhere | save_failed(Text)
 
-pub fn State.new(take app: App) -> State { State { app } }
+pub type State {
+  pub readonly app: App,
+  file: LayoutFile,
+  draft: layout_page.Draft? = none,
+  alert: Alert? = none,
+}
+
+pub fn State.new(take file: LayoutFile, messages: [Text]) -> State {
+  State { app: App(file.layout, messages), file }
+}
+
+pub fn State.has_unsaved_edits(self) -> Bool { @app.replay.layout != @file.layout }
+
+fn State.save(edit self, replaces_others_work: Bool = false) {
+  @alert = none
+  @file.save(@app.replay.layout, replaces_others_work) catch e {
+    @alert = match e {
+      ChangedElsewhere(_) => :changed_elsewhere
+      io.Error(error) => :save_failed(names.spell("{error}"))
+    }
+  }
+}
 
 // This runs several times for each key, so it changes the state only inside a handler.
 pub fn show(edit state: State) {
+  ui.row(() => {
+    ui.spacer()
+    show_file_status(state)
+  })
+
   layout_page.show(edit state.app, edit state.draft)
   if ui.is_pressed(:char('u'), help: "undo") { state.app.undo() }
-  if ui.is_pressed(:char('q'), help: "quit") { ui.quit() }
+  if ui.is_pressed(:char('s'), help: "save") { state.save() }
+  if ui.is_pressed(:char('q'), help: "quit") {
+    if state.has_unsaved_edits() { state.alert = :unsaved_at_quit } else { ui.quit() }
+  }
+
   ui.key_help()
+  if state.alert is some(alert) { show_alert(edit state, alert) }
+}
+
+fn show_file_status(state: State) {
+  if state.has_unsaved_edits() {
+    ui.label("unsaved edits", style: styles.notice)
+  } else {
+    ui.label(if state.file.exists() { "all saved" } else { "new layout" }, style: styles.muted)
+  }
+}
+
+fn show_alert(edit state: State, alert: Alert) {
+  ui.dialog("alert", "Not saved", () => {
+    match alert {
+      :unsaved_at_quit => {
+        ui.text("Save your edits before you quit?")
+        if ui.is_pressed(:char('s'), help: "save") {
+          state.save()
+          if state.alert is none { ui.quit() }
+        }
+
+        if ui.is_pressed(:char('d'), help: "discard") { ui.quit() }
+      }
+      :changed_elsewhere => {
+        ui.text("Someone else has changed the layout's file.")
+        if ui.is_pressed(:char('r'), help: "replace it") { state.save(replaces_others_work: true) }
+      }
+      :save_failed(reason) => ui.text(reason, style: styles.bad)
+    }
+
+    if ui.is_pressed(:escape, help: "go back") { state.alert = none }
+    ui.key_help()
+  })
 }

@@ -1,8 +1,11 @@
 // A Session runs the view with no terminal.
+import system { FakeDisk }
 import extra/tui
 import ./helpers { layout_of }
 import ./layout { Layout }
 import ./plain_table { standard }
+
+with Fs, Disk, FileInfo, FileControl = FakeDisk.new()
 
 const down = "\x1b[B"
 const right = "\x1b[C"
@@ -10,7 +13,7 @@ const right = "\x1b[C"
 type Screen { state: State, session: ui.Session = ui.Session.new((80, 24)) }
 
 fn Screen.new(layout: Layout, messages: [Text]) -> Screen {
-  Screen { state: State(App(layout, messages)) }
+  Screen { state: State { app: App(layout, messages), file: LayoutFile.open("layout.txt") } }
 }
 
 fn standard_screen() -> Screen { Screen(standard(), ["qq \u{5d0}\n", "f"]) }
@@ -84,4 +87,30 @@ test "p pins a key, and unpins it" {
   var screen = standard_screen()
   expect screen.press("p").contains("Q pin q Q")
   expect screen.press("p").contains("Q q Q")
+}
+
+test "s saves the table, which opens as it was" {
+  var screen = standard_screen()
+  expect screen.press("").contains("new layout")
+  expect screen.press("p\rshin\r").contains("unsaved edits")
+  expect screen.press("s").contains("all saved")
+  expect LayoutFile.open("layout.txt").layout == screen.state.app.replay.layout
+  expect screen.press("us").contains("all saved")
+}
+
+test "quitting with unsaved edits asks first" {
+  (answer, quits, saves) = each(("s", true, true), ("d", true, false), ("\x1b", false, false))
+  var screen = standard_screen()
+  expect screen.press("pq").contains("Save your edits") and not screen.session.has_quit()
+  _ = screen.press(answer)
+  expect screen.session.has_quit() == quits and Fs.files.has("layout.txt") == saves
+}
+
+test "a save that fails is reported, keeps the old file, and doesn't quit" {
+  var screen = standard_screen()
+  _ = screen.press("s")
+  Fs.free_bytes = 0
+  expect screen.press("pqs").contains("layout.txt") and not screen.session.has_quit()
+  expect screen.press("\x1b").contains("unsaved edits")
+  expect Fs.files["layout.txt"] == plain_table.format(standard())
 }

@@ -1,0 +1,41 @@
+// The file that a layout is kept in.
+import io
+import ./layout { Layout }
+import ./plain_table
+
+pub type LayoutFile {
+  path: Path,
+  // What the file held when it was last read or written, or none if it didn't exist.
+  last_seen: List<u8>?,
+  // The layout that opening the file again would give.
+  pub readonly layout: Layout,
+}
+
+pub type ChangedElsewhere {}
+
+// The screen is frozen while a save waits for another one to finish.
+const max_wait = 2s
+
+// A file that doesn't exist yet gives the standard layout.
+pub fn LayoutFile.open(path: Path) -> LayoutFile {
+  text = io.read_text(path) catch io.Error { reason: :missing, .. } {
+    return LayoutFile { path, last_seen: none, layout: plain_table.standard() }
+  }
+
+  LayoutFile { path, last_seen: copy text.bytes, layout: plain_table.parse(text) }
+}
+
+pub fn LayoutFile.exists(self) -> Bool { @last_seen is not none }
+
+pub fn LayoutFile.save(edit self, layout: Layout, replaces_others_work: Bool = false) {
+  table = plain_table.format(layout).into_bytes()
+  io.update(@path, wait: max_wait, held => {
+    is_others_work =
+      held is some(bytes) and bytes != table and not (@last_seen is some(seen) and bytes == seen)
+    if is_others_work and not replaces_others_work { fail ChangedElsewhere {} }
+    table
+  })
+
+  @last_seen = table
+  @layout = layout
+}

@@ -1,0 +1,35 @@
+// These tests run copies of the real main side by side, on a simulated machine.
+import extra/tui
+import server/scenarios { HostProcess, becomes_true, read_file, start_command }
+import ./main as program
+
+fn shows(designer: HostProcess, text: Str) -> Bool {
+  var pane = tui.Pane.new(80, 24, 0)
+  _ = pane.push(designer.terminal_output().bytes)
+  pane.frame(0).text().contains(text)
+}
+
+fn press(designer: HostProcess, keys: Str, expected: Str) {
+  designer.type_text(keys)
+  expect becomes_true(5s, () => shows(designer, expected))
+}
+
+fn file_has(text: Str) -> Bool {
+  read_file("layout.txt") is some(table) and table.contains(text)
+}
+
+test "when two designers save at once, one is asked before replacing the other's" with scenarios {
+  scenarios.run(program.main, autostart: false, files: [("sample.txt", "hi\n")], () => {
+    chars: List<Text> = ["ß", "ñ"]
+    designers = chars.map(_ => start_command("layout.txt sample.txt", has_terminal: true))
+    for index, designer in designers { press(designer, "\r{chars[index]}\r", "unsaved edits") }
+    for designer in designers { designer.type_text("s") }
+    expect becomes_true(5s, () => designers.any(designer => shows(designer, "Someone else")))
+
+    (winner, loser) = if shows(designers[0], "Someone else") { (1, 0) } else { (0, 1) }
+    press(designers[winner], "", "all saved")
+    expect file_has(chars[winner]) and not file_has(chars[loser])
+    press(designers[loser], "r", "all saved")
+    expect file_has(chars[loser]) and not file_has(chars[winner])
+  })
+}
