@@ -8,3 +8,4 @@ pub const good = Style { color: :green }
 pub const bad = Style { color: :red }
 pub const notice = Style { color: :yellow }
 pub const special = Style { color: :cyan }
+pub const current_tab = Style { color: :cyan, bold: true, underline: true }

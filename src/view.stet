@@ -2,17 +2,27 @@
 import io
 import extra/term_ui as ui
 import ./app { App }
+import ./impossible_page
 import ./layout_file { ChangedElsewhere, LayoutFile }
 import ./layout_page
+import ./messages_page
 import ./names
 import ./styles
+
+table Page   | shortcut: Char | title: Str {
+  layout     | '1'            | "Layout"
+  messages   | '2'            | "Messages"
+  impossible | '3'            | "Impossible"
+}
 
 type Alert = unsaved_at_quit | changed_elsewhere | save_failed(Text)
 
 pub type State {
   pub readonly app: App,
   file: LayoutFile,
+  page: Page = :layout,
   draft: layout_page.Draft? = none,
+  position: messages_page.Position = messages_page.Position {},
   alert: Alert? = none,
 }
 
@@ -34,12 +44,18 @@ fn State.save(edit self, replaces_others_work: Bool = false) {
 
 // This runs several times for each key, so it changes the state only inside a handler.
 pub fn show(edit state: State) {
-  ui.row(() => {
+  ui.row(gap: 3, () => {
+    show_tabs(edit state.page)
     ui.spacer()
     show_file_status(state)
   })
 
-  layout_page.show(edit state.app, edit state.draft)
+  match state.page {
+    :layout => layout_page.show(edit state.app, edit state.draft)
+    :messages => messages_page.show(state.app.replay, edit state.position)
+    :impossible => impossible_page.show(state.app.replay)
+  }
+
   if ui.is_pressed(:char('u'), help: "undo") { state.app.undo() }
   if ui.is_pressed(:char('s'), help: "save") { state.save() }
   if ui.is_pressed(:char('q'), help: "quit") {
@@ -48,6 +64,14 @@ pub fn show(edit state: State) {
 
   ui.key_help()
   if state.alert is some(alert) { show_alert(edit state, alert) }
+}
+
+fn show_tabs(edit current: Page) {
+  for page in Page.all {
+    style = if page == current { styles.current_tab } else { styles.muted }
+    ui.label("{page.shortcut} {page.title}", style: style)
+    if ui.is_pressed(:char(page.shortcut)) { current = page }
+  }
 }
 
 fn show_file_status(state: State) {

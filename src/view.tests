@@ -114,3 +114,35 @@ test "a save that fails is reported, keeps the old file, and doesn't quit" {
   expect screen.press("\x1b").contains("unsaved edits")
   expect Fs.files["layout.txt"] == plain_table.format(standard())
 }
+
+test "a message's keys are shown above what they type" {
+  var screen = standard_screen()
+  expect screen.press("2").contains("qq ⟨alef⟩")
+  expect screen.press("").contains("Q Q Space Caps T Enter\nq q space Switch alef enter")
+  expect screen.press(down).contains("1 stroke, effort 1 awkward\nF\nf")
+}
+
+test "a long sequence scrolls, and remembers the switches that are out of sight" {
+  var screen = Screen(standard(), ["\u{5d0}".repeat(199) + "\u{5ea}"])
+  expect screen.press("2").contains("…\nalef")
+  expect screen.press(right.repeat(30)).contains("(from stroke 201) awkward\n,\ntav")
+  expect screen.press("\x1b[D").contains("(from stroke 193)")
+}
+
+test "a sequence that an edit has shortened is still in view" {
+  var screen = Screen(standard(), ["é".repeat(6)])
+  expect screen.press("2{right}1\ré\r2").contains("Q Q Q Q Q Q")
+}
+
+test "each thing that's impossible has its reason" {
+  layout = layout_of(["Caps en Switch", "F en a", "J he b", "K en+altgr c"])
+  var screen = Screen(layout, ["ba", "cdd"])
+  expect screen.press("2").contains("needs a switch back")
+  expect screen.press(down).contains("because of: c d")
+  expect screen.press("3").contains("""
+    1 message needs a switch back to English, first on line 1.
+    Character Times Line Why
+    d 2 2 no available key types it
+    c 1 2 K in en+altgr is out of reach
+    """)
+}

@@ -1,0 +1,92 @@
+// The page that lists the sample's messages, and shows the key sequence for one of them.
+import extra/term_ui as ui
+import extra/tui { Frame, Style }
+import ./board { Stroke }
+import ./layout { Language, Layout }
+import ./names
+import ./replay { Message, Replay }
+import ./styles
+import ./typing { action_of }
+
+// A message may be far too long to spell out for every frame.
+const preview_bytes = 1000
+const strokes_per_scroll = 8
+const awkward_style = Style { ..styles.notice, underline: true }
+
+pub data Position { message: Size = 0, first_stroke: Size = 0 }
+
+pub fn show(replay: Replay, edit position: Position) {
+  selected = ui.list("messages", replay.messages.size, position.message, index => {
+    show_preview(index + 1, replay.messages[index])
+  })
+
+  if selected != position.message { position = Position { message: selected } }
+
+  ui.separator()
+  ui.column(height: :fill, () => {
+    message = replay.messages.get(selected) else return ui.text("The sample is empty.")
+    match message.outcome {
+      :typed(strokes) => show_sequence(replay.layout, strokes, edit position.first_stroke)
+      :lacks(chars) => {
+        lacking = Set.of(chars).map(char => names.of_char(char)).join(" ")
+        ui.text("No key sequence types this message, because of: {lacking}", style: styles.bad)
+      }
+      :stranded => ui.text("This message needs a switch back to English.", style: styles.bad)
+    }
+  })
+}
+
+fn show_preview(line_number: Int, message: Message) {
+  text = names.spell(message.text.trim_suffix("\n").first_bytes(preview_bytes))
+  (mark, style) = if message.outcome is :typed(_) { (" ", styles.plain) } else { ("✗", styles.bad) }
+  ui.label("{line_number}".pad_start(3) + " {mark} {text}", style: style)
+}
+
+fn show_sequence(layout: Layout, strokes: [Stroke], edit first: Size) {
+  if first >= strokes.size { first = 0 }  // An edit has shortened the sequence.
+
+  effort = strokes.sum(stroke => stroke.effort())
+  count = strokes.size.with_noun("stroke", "strokes")
+  ui.row(gap: 1, () => {
+    ui.label("{count}, effort {effort.with_commas()}", style: styles.heading)
+    if first > 0 { ui.label("(from stroke {first + 1})") }
+    ui.spacer()
+    ui.label("awkward", style: awkward_style)
+  })
+
+  ui.canvas((edit frame) => draw_strokes(edit frame, layout, strokes, first))
+
+  if first >= strokes_per_scroll and ui.is_pressed(:left, help: "earlier strokes") {
+    first -= strokes_per_scroll
+  }
+
+  if first + strokes_per_scroll < strokes.size and ui.is_pressed(:right, help: "later strokes") {
+    first += strokes_per_scroll
+  }
+}
+
+// Each stroke's keys go above what they do.
+fn draw_strokes(edit frame: Frame, layout: Layout, strokes: [Stroke], first: Size) {
+  var language = Language.english, left = 0, top = 0
+  for index, stroke in strokes {
+    action = action_of(layout, language, stroke)
+    if action is :switch { language = language.other() }
+    if index < first { continue }
+
+    (keys, name) = (stroke.label(), names.of_action(action))
+    width = max(keys.char_count(), name.char_count())
+    if left > 0 and left + width >= frame.columns {
+      if top + 4 > frame.rows { return frame.put(frame.columns - 1, top, "…", styles.plain) }
+      (left, top) = (0, top + 2)
+    }
+
+    frame.put(left, top, keys, if stroke.is_awkward() { awkward_style } else { styles.heading })
+    frame.put(
+      left,
+      top + 1,
+      name,
+      if action is :character(_) { styles.muted } else { styles.special },
+    )
+    left += width + 1
+  }
+}
