@@ -1,6 +1,6 @@
 // The designer's session, and what they can do in it. This module knows nothing about the screen.
 import ./board { Key, key_count }
-import ./layout { Action, Cell, Layout, layers }
+import ./layout { Action, Cell, Layout, Swap, layers }
 import ./replay { Replay, Totals }
 
 pub type App {
@@ -51,6 +51,8 @@ pub fn App.mark_or_exchange(edit self) {
 }
 
 pub fn App.unmark(edit self) { @marked = none }
+
+pub fn App.swap_keys(edit self, swap: Swap) { @change_to(@replay.layout.swapped(swap)) }
 
 pub fn App.undo(edit self) {
   if @history.pop() is some(layout) { @retype_on(layout.value) }

@@ -62,3 +62,14 @@ pub fn Layout.is_pinned(self, key: Key) -> Bool { @rows[Int(key)].is_pinned }
 pub fn Layout.set_pinned(edit self, key: Key, is_pinned: Bool) {
   @rows[Int(key)].is_pinned = is_pinned
 }
+
+// Two keys trade all that they do in one language.
+pub data Swap { language: Language, first: Key, second: Key }
+
+pub fn Layout.swapped(self, swap: Swap) -> Layout {
+  (first, second, language) = (Int(swap.first), Int(swap.second), Int(swap.language))
+  var rows = @rows
+  rows[first].actions[language] = @rows[second].actions[language]
+  rows[second].actions[language] = @rows[first].actions[language]
+  Layout { rows }
+}

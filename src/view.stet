@@ -8,11 +8,13 @@ import ./layout_page
 import ./messages_page
 import ./names
 import ./styles
+import ./swaps_page
 
 table Page   | shortcut: Char | title: Str {
   layout     | '1'            | "Layout"
   messages   | '2'            | "Messages"
   impossible | '3'            | "Impossible"
+  swaps      | '4'            | "Swaps"
 }
 
 type Alert = unsaved_at_quit | changed_elsewhere | save_failed(Text)
@@ -23,6 +25,7 @@ pub type State {
   page: Page = :layout,
   draft: layout_page.Draft? = none,
   position: messages_page.Position = messages_page.Position {},
+  selected_swap: Size = 0,
   alert: Alert? = none,
 }
 
@@ -54,6 +57,7 @@ pub fn show(edit state: State) {
     :layout => layout_page.show(edit state.app, edit state.draft)
     :messages => messages_page.show(state.app.replay, edit state.position)
     :impossible => impossible_page.show(state.app.replay)
+    :swaps => swaps_page.show(edit state.app, edit state.selected_swap)
   }
 
   if ui.is_pressed(:char('u'), help: "undo") { state.app.undo() }

@@ -1,5 +1,6 @@
 // A Session runs the view with no terminal.
 import system { FakeDisk }
+import unicode
 import extra/tui
 import ./helpers { layout_of }
 import ./layout { Layout }
@@ -145,4 +146,42 @@ test "each thing that's impossible has its reason" {
     d 2 2 no available key types it
     c 1 2 K in en+altgr is out of reach
     """)
+}
+
+test "a suggested swap can be taken, and isn't offered once its key is pinned" {
+  var screen = standard_screen()
+  expect screen.press("4").contains("English Q (q Q) D (d D) 8")
+  expect screen.press("\r").contains("Effort 19 (-8)")
+  text = screen.press("u1p4")
+  expect text.contains("T (alef T)") and not text.contains("(q Q)")
+}
+
+test "no keys at any size put a Hebrew character on the screen" (
+  choices: List<u8>,
+  columns: u8,
+  rows: u8,
+) {
+  keys = [
+    "1",
+    "2",
+    "3",
+    "4",
+    "\r",
+    "\x1b",
+    "\x7f",
+    "x",
+    "p",
+    "u",
+    "s",
+    "\u{5d0}",
+    "\u{5bc}",
+    down,
+    right,
+  ]
+  var screen = Screen(standard(), ["\u{5d1}\u{5bc} quick fox\n", "\u{5f0}\u{fb2a}"])
+  screen.session.resize((columns, rows))
+  for choice in choices {
+    text = screen.press(keys[choice % keys.size])
+    expect not text.char_list().any(char => unicode.script(char) is :hebrew)
+  }
 }

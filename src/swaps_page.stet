@@ -1,0 +1,52 @@
+// The page that suggests swaps, and applies the one that's chosen.
+import unicode
+import extra/term_ui as ui
+import ./app { App }
+import ./board { Key }
+import ./figures
+import ./layout { Language, Layer, Layout, Level }
+import ./names
+import ./styles
+import ./swaps { Suggestion, suggest }
+
+pub fn show(edit app: App, edit selected: Size) {
+  // These are worked out for every frame, so that they can't be older than a pin.
+  suggestions = suggest(app.replay)
+  if suggestions.is_empty() {
+    ui.text("No swap of unpinned keys was found to save effort.")
+  } else {
+    ui.label(columns("Language", "Swap", "With", "Saves at least"), style: styles.heading)
+  }
+
+  selected = ui.list("swaps", suggestions.size, selected, index => {
+    ui.label(describe(app.replay.layout, suggestions[index]))
+  })
+
+  ui.separator()
+  figures.show(app)
+
+  if suggestions.get(selected) is some(chosen) and ui.is_pressed(:enter, help: "swap") {
+    app.swap_keys(chosen.swap)
+    selected = 0
+  }
+}
+
+fn describe(layout: Layout, suggestion: Suggestion) -> Text {
+  swap = suggestion.swap
+  columns(
+    swap.language.label,
+    describe_key(layout, swap.language, swap.first),
+    describe_key(layout, swap.language, swap.second),
+    suggestion.saving.with_commas(),
+  )
+}
+
+fn describe_key(layout: Layout, language: Language, key: Key) -> Text {
+  actions = Level.all.map(level => layout.action(key, Layer { language, level }))
+  assigned = actions.filter(action => action != :empty).map(action => names.of_action(action))
+  "{key.label} ({if assigned.is_empty() { "empty" } else { assigned.join(" ") }})"
+}
+
+fn columns(language: Str, first: Str, second: Str, saving: Str) -> Text {
+  "{language.pad_end(9)} {unicode.fit(first, 26)} {unicode.fit(second, 26)} {saving.pad_start(14)}"
+}
