@@ -1,6 +1,5 @@
-// Types into the built program, PROGRAM, on a terminal of its own, and checks what it draws.
-//
-// Keep this to starting, a key or two and quitting. Test whole screens with a ui.Session.
+// Types into the built program, PROGRAM, on a terminal of its own, and checks what it draws and
+// saves. The sample is over a megabyte.
 import exec
 import io
 import net
@@ -26,17 +25,22 @@ fn main() {
     input_permit: exec.any_input(),
   }
 
-  io.save("sample.txt", "hi\n")
+  io.save("sample.txt", "\u{5db}\u{5df}, queue.push(café)\n".repeat(50_000))
   :started(child) =
     exec.start("{program} layout.txt sample.txt", options) else panic("it didn't start")
   terminal = Exec.stream(child, :input) else panic("it has no terminal")
   var screen = tui.Pane.new(80, 24, 0)
-  wait_for(terminal, edit screen, "Q in en: q")
-  terminal.add("\x1b[C".bytes)
-  wait_for(terminal, edit screen, "Q in en+shift: Q")
+  wait_for(terminal, edit screen, "Switches 100,000")
+  terminal.add("\r\u{5d0}\r".bytes)
+  wait_for(terminal, edit screen, "Impossible: q")
+  terminal.add("s".bytes)
+  wait_for(terminal, edit screen, "all saved")
   terminal.add("q".bytes)
 
   // Read to the end, since it can't end while the terminal's buffer is full.
   while tasks.limit_waits(10s, () => terminal.next()) is not none {}
   if not exec.wait_for_end(child) is :exited(0) { panic("it didn't end cleanly") }
+
+  saved = io.read_text("layout.txt").words().list().join(" ")
+  if not saved.contains("Q no alef Q") { panic("the edit wasn't saved") }
 }
