@@ -109,6 +109,8 @@ fn Stroke.has_finger_clash(self) -> Bool {
 }
 
 pub fn Stroke.effort(self) -> Int {
+  claim 1 <= result <= 33
+
   holding = match @held {
     :nothing => 0
     :one(first) => first.effort()

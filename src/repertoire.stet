@@ -26,26 +26,104 @@ spec fn Options.all_work(self, layout: Layout, language: Language) -> Bool {
     and every piece, way in @ways { way.gives(layout, language, piece) }
 }
 
+spec fn Options.has_cheapest_switch(self, layout: Layout, language: Language) -> Bool {
+  every stroke: Stroke {
+    if action_of(layout, language, stroke) is :switch {
+      @switch is some(best) and best.effort() <= stroke.effort()
+    }
+  }
+}
+
+spec fn Options.has_cheapest_ways(self, layout: Layout, language: Language) -> Bool {
+  every way: Way, piece: Piece {
+    if way.gives(layout, language, piece) { offers(@ways, piece, way.effort()) }
+  }
+}
+
+spec fn offers(ways: Map<Piece, Way>, piece: Piece, max_effort: Int) -> Bool {
+  ways.get(piece) is some(best) and best.effort() <= max_effort
+}
+
 pub type Repertoire { pub readonly layout: Layout, english: Options, hebrew: Options }
   claim @english.all_work(@layout, :english), @hebrew.all_work(@layout, :hebrew)
+  claim @english.has_cheapest_switch(@layout, :english),
+    @hebrew.has_cheapest_switch(@layout, :hebrew)
+  claim @english.has_cheapest_ways(@layout, :english), @hebrew.has_cheapest_ways(@layout, :hebrew)
 
 // Every key, under each way of holding this language's modifiers.
 fn candidate_strokes(layout: Layout, language: Language) -> List<Stroke> {
+  claim every stroke: Stroke {
+    if level_of(layout, language, stroke) is not none { result.has(stroke) }
+  }
+
+  holds = possible_holds(layout, language)
+  var strokes = List<Stroke>()
+  for done, held in holds {
+    invariant every stroke: Stroke {
+      if holds[..done].has(stroke.held) { strokes.has(stroke) }
+    }
+
+    strokes.append(strokes_under(held))
+  }
+
+  strokes
+}
+
+fn strokes_under(held: Held) -> List<Stroke> {
+  claim every stroke: Stroke {
+    if stroke.held == held { result.has(stroke) }
+  } by {
+    prove result[Int(stroke.key)] == stroke
+  }
+
+  Key.all.map(key => Stroke { held, key })
+}
+
+fn possible_holds(layout: Layout, language: Language) -> List<Held> {
+  claim every held: Held {
+    if level_held(layout, language, held) is not none { result.has(held) }
+  }
+
   var holds: List<Held> = [:nothing]
-  for first in Key.all {
-    if level_held(layout, language, :one(first)) is none { continue }
+  for done, first in Key.all {
+    invariant holds.has(:nothing)
+    invariant every earlier: Key, later: Key {
+      if Int(earlier) < done { holds.has(:one(earlier)) and holds.has(:two(earlier, later)) }
+    }
+
     holds.push(:one(first))
-    for second in Key.all {
-      if level_held(layout, language, :two(first, second)) is none { continue }
-      holds.push(:two(first, second))
+    holds.append(pairs_from(first))
+  }
+
+  prove every held: Held { holds.has(held) } by {
+    match held {
+      :nothing => {}
+      :one(earlier) => {
+        prove holds.has(:one(earlier)) and holds.has(:two(earlier, earlier))
+      }
+      :two(earlier, later) => { prove holds.has(:two(earlier, later)) }
     }
   }
 
-  holds.flat_map(held => Key.all.map(key => Stroke { held, key }))
+  holds.filter(held => level_held(layout, language, held) is not none)
+}
+
+fn pairs_from(first: Key) -> List<Held> {
+  claim every second: Key { result.has(:two(first, second)) } by {
+    prove result[Int(second)] == :two(first, second)
+  }
+
+  Key.all.map(second => Held.two(first, second))
 }
 
 fn cheapest_strokes(layout: Layout, language: Language) -> Map<Action, Stroke> {
   claim every action, stroke in result { action_of(layout, language, stroke) == action }
+  claim every stroke: Stroke {
+    if level_of(layout, language, stroke) is not none {
+      result.get(action_of(layout, language, stroke)) is some(best)
+        and best.effort() <= stroke.effort()
+    }
+  }
 
   var cheapest = Map<Action, Stroke>()
   for stroke in candidate_strokes(layout, language) {
@@ -62,18 +140,51 @@ fn keep_if_cheaper(edit ways: Map<Piece, Way>, piece: Piece, way: Way) {
   ways[piece] = way
 }
 
+// Nothing that ends with this character's stroke is cheaper than what `ways` has.
+spec fn covers(
+  ways: Map<Piece, Way>,
+  strokes: Map<Action, Stroke>,
+  char: Char,
+  stroke: Stroke,
+) -> Bool {
+  offers(ways, Piece { char }, stroke.effort()) and every action, first in strokes {
+    if action is :accent(accent) {
+      offers(ways, accented(accent, char), first.effort() + stroke.effort())
+    }
+  }
+}
+
+// Adds the character by itself, and after each accent key in `strokes`.
+fn add_ways_to(
+  edit ways: Map<Piece, Way>,
+  strokes: Map<Action, Stroke>,
+  char: Char,
+  stroke: Stroke,
+) {
+  claim covers(ways, strokes, char, stroke)
+  claim every piece, way in old ways { offers(ways, piece, way.effort()) }
+
+  keep_if_cheaper(edit ways, Piece { char }, Way { stroke })
+  for action, first in strokes {
+    :accent(accent) = action else continue
+    keep_if_cheaper(edit ways, accented(accent, char), Way { accent: first, stroke })
+  }
+}
+
 fn Options.new(layout: Layout, language: Language) -> Options {
   claim result.all_work(layout, language)
+  claim result.has_cheapest_switch(layout, language)
+  claim result.has_cheapest_ways(layout, language)
 
   strokes = cheapest_strokes(layout, language)
   var ways = Map<Piece, Way>()
   for action, stroke in strokes {
-    :character(char) = action else continue
-    keep_if_cheaper(edit ways, Piece { char }, Way { stroke })
-    for first_action, first in strokes {
-      :accent(accent) = first_action else continue
-      keep_if_cheaper(edit ways, accented(accent, char), Way { accent: first, stroke })
+    invariant every piece, way in ways { way.gives(layout, language, piece) }
+    invariant every done, last in strokes {
+      if done is :character(char) and not _rest.has(done) { covers(ways, strokes, char, last) }
     }
+
+    if action is :character(char) { add_ways_to(edit ways, strokes, char, stroke) }
   }
 
   Options { switch: strokes.get(:switch), ways }
@@ -87,6 +198,11 @@ pub fn Repertoire.new(layout: Layout) -> Repertoire {
 
 pub fn Repertoire.switch_from(self, language: Language) -> Stroke? {
   claim if result is some(stroke) { action_of(@layout, language, stroke) is :switch }
+  claim every other: Stroke {
+    if action_of(@layout, language, other) is :switch {
+      result is some(best) and best.effort() <= other.effort()
+    }
+  }
 
   match language {
     :english => @english.switch
@@ -96,6 +212,11 @@ pub fn Repertoire.switch_from(self, language: Language) -> Stroke? {
 
 pub fn Repertoire.way_to(self, language: Language, piece: Piece) -> Way? {
   claim if result is some(way) { way.gives(@layout, language, piece) }
+  claim every other: Way {
+    if other.gives(@layout, language, piece) {
+      result is some(best) and best.effort() <= other.effort()
+    }
+  }
 
   match language {
     :english => @english.ways.get(piece)

@@ -2,7 +2,7 @@
 import ./board { Finger, Key, Stroke }
 import ./layout { Cell, Language, Layout, layers }
 import ./repertoire { Repertoire }
-import ./search { cheapest_sequence }
+import ./search { cheapest_sequence, effort_of }
 import ./typing { Piece, action_of, types }
 
 pub type Outcome =
@@ -41,11 +41,20 @@ pub type Replay {
   pub readonly stranded_lines: List<Int>,
   pub readonly reachable: Set<Cell>,
 }
-  claim every message in @messages { message.is_exact(@layout) }
+  claim every message in @messages { message.is_exact(@layout) and message.is_unbeaten(@layout) }
 
 spec fn Message.is_exact(self, layout: Layout) -> Bool {
   :typed(strokes) = @outcome else return true
   types(layout, strokes, @text.char_list())
+}
+
+// If any sequence types the message, the outcome is one that takes no more effort.
+spec fn Message.is_unbeaten(self, layout: Layout) -> Bool {
+  every other: [Stroke] {
+    if types(layout, other, @text.char_list()) {
+      @outcome is :typed(strokes) and effort_of(strokes) <= effort_of(other)
+    }
+  }
 }
 
 pub fn Replay.new(layout: Layout, texts: [Text]) -> Replay {
@@ -70,6 +79,7 @@ pub fn Replay.texts(self) -> List<Text> { @messages.map(message => message.text)
 
 fn retype(repertoire: Repertoire, text: Str) -> Message {
   claim result.text == text and result.is_exact(repertoire.layout)
+  claim result.is_unbeaten(repertoire.layout)
 
   chars = text.char_list()
   if cheapest_sequence(repertoire, chars) is some(strokes) {
