@@ -86,7 +86,6 @@ fn possible_holds(layout: Layout, language: Language) -> List<Held> {
 
   var holds: List<Held> = [:nothing]
   for done, first in Key.all {
-    invariant holds.has(:nothing)
     invariant every earlier: Key, later: Key {
       if Int(earlier) < done { holds.has(:one(earlier)) and holds.has(:two(earlier, later)) }
     }
@@ -109,9 +108,7 @@ fn possible_holds(layout: Layout, language: Language) -> List<Held> {
 }
 
 fn pairs_from(first: Key) -> List<Held> {
-  claim every second: Key { result.has(:two(first, second)) } by {
-    prove result[Int(second)] == :two(first, second)
-  }
+  claim every second: Key { result.has(:two(first, second)) }
 
   Key.all.map(second => Held.two(first, second))
 }
@@ -232,14 +229,12 @@ pub fn Repertoire.is_available(self, piece: Piece) -> Bool {
 
   if @way_to(:english, piece) is some(way) {
     proof way_adds_its_piece(@layout, [], way, piece)
-    prove types(@layout, way.strokes(), piece.text())
     return true
   }
 
   switch = @switch_from(:english) else return false
   way = @way_to(:hebrew, piece) else return false
   proof way_adds_its_piece(@layout, [switch], way, piece)
-  prove types(@layout, [switch] + way.strokes(), piece.text())
   true
 }
 

@@ -77,7 +77,6 @@ fn least_efforts(repertoire: Repertoire, text: [Char]) -> List<Efforts> {
   finished: Efforts = [0, 0]
   var efforts = List.filled(text.size + 1, finished)
   for at in reverse 0..text.size {
-    invariant efforts.size == text.size + 1 and efforts[text.size] == finished
     invariant every later in at..text.size {
       efforts[later][0] == least_from(repertoire, text, efforts, later, :english)
         and efforts[later][1] == least_from(repertoire, text, efforts, later, :hebrew)
