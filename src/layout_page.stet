@@ -19,7 +19,7 @@ pub fn show(edit app: App, edit draft: Draft?) {
 
   handle_movement(edit app)
   if ui.is_pressed(:enter, help: "assign") { draft = Draft {} }
-  if ui.is_pressed(:delete) or ui.is_pressed(:backspace) { app.assign(:empty) }
+  if ui.is_pressed(:delete, help: "clear") or ui.is_pressed(:backspace) { app.assign(:empty) }
   if ui.is_pressed(:char('x'), help: "exchange") { app.mark_or_exchange() }
   if ui.is_pressed(:escape) { app.unmark() }
   if ui.is_pressed(:char('p'), help: "pin") { app.toggle_pin() }

@@ -55,3 +55,11 @@ test "a sample that isn't UTF-8 is refused" {
   Fs.files["sample.txt"] = [0xf9, 0xec, 0xe5, 0xed]
   expect main() == 1 and Log.lines.any(line => line.contains("UTF-8"))
 }
+
+test "edits that Ctrl-C would lose are printed as a table" {
+  run_as_written()
+  Stdin.after(1s, "p\x03")
+  var edited = plain_table.standard()
+  edited.set_pinned(:q, true)
+  expect main() == 130 and Stdout.out.contains(plain_table.format(edited))
+}

@@ -52,7 +52,7 @@ fn read_row(edit layout: Layout, words: [Str]) -> Key {
 
 // Keys may come in any order, and one that's left out is empty.
 pub fn parse(text: Str) -> Layout {
-  lines = text.lines()
+  lines = text.trim_prefix("\u{feff}").lines()
   if not (lines.first() is some(first) and first.words().list().join(" ") == heading.join(" ")) {
     fail Mistake { line_number: 1, problem: :wrong_heading }
   }

@@ -38,3 +38,5 @@ test "a file with no heading isn't a layout" {
     problem: :wrong_heading,
   }
 }
+
+test "a byte-order mark is skipped" { expect parse("\u{feff}" + standard_table) == standard() }
