@@ -15,3 +15,21 @@
 5. The figures on the screen are for the layout on the screen.
 6. A layout that I save comes back as it was, and a failed save doesn't spoil the one before.
 7. Hebrew characters appear by name, so that the terminal can't reorder the table.
+
+## Other rules
+- A message's line break is typed as `enter`. CR LF is one line break, and a byte-order mark is skipped.
+- Text isn't normalized: a layout that types é doesn't thereby type e followed by a combining acute.
+- A message that can't be typed whole gets no key sequence, and is left out of the totals and swaps.
+- The change in a total is shown only if the edit left the same messages possible.
+- Finger load is a share of presses. A held key counts, and costs, again for each stroke.
+- Before a space, dead grave, acute, circumflex, tilde and diaeresis type `` ` ´ ^ ~ ¨ ``. Any other
+  accent key types its bare combining mark.
+- A character with no name is shown by its code if it's invisible, wide, or of a script other than
+  Latin, Greek or Cyrillic.
+- A pin only binds suggestions, so a pinned key can still be edited by hand. The standard layout
+  pins Tab, Caps, Enter, Space and the modifiers.
+- Up to ten swaps are suggested, and no two share a key in one language. They're ranked by what the
+  present sequences would save, so one that only helps through different sequences isn't found.
+- A key that a table leaves out is empty and unpinned. A table with a mistake isn't opened.
+- Only `s` saves. Quitting with unsaved edits asks first, as does saving over someone else's change.
+  After Ctrl-C or a signal, an unsaved layout is printed.
