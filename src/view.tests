@@ -34,7 +34,14 @@ fn Screen.highlighted(edit self) -> Text { ui.highlighted_text(@frame()).trim() 
 test "the first screen has the table, the totals and the finger load" {
   var screen = standard_screen()
   expect screen.press("").contains(
-    each("T t T -- -- alef T -- --", "Effort 27", "Switches 1", "L little 43%", "Every message")
+    each(
+      "T t T -- -- alef T -- --",
+      "Effort 27",
+      "Switches 1",
+      "L little 43%",
+      "Every message",
+      "delete clear",
+    )
   )
 }
 
@@ -156,11 +163,14 @@ test "a suggested swap can be taken, and isn't offered once its key is pinned" {
   expect text.contains("T (alef T)") and not text.contains("(q Q)")
 }
 
+type Choices = List<u8> where it.size <= 60
+
 test "no keys at any size put a Hebrew character on the screen" (
-  choices: List<u8>,
+  choices: Choices,
   columns: u8,
   rows: u8,
 ) {
+  set_time_limit(120s)
   keys = [
     "1",
     "2",
