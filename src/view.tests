@@ -1,35 +1,10 @@
-// A Session runs the view with no terminal.
 import system { FakeDisk }
 import unicode
-import extra/tui
 import ./helpers { layout_of }
-import ./layout { Layout }
 import ./plain_table { standard }
+import ./test_screen { Screen, down, right, standard_screen }
 
 with Fs, Disk, FileInfo, FileControl = FakeDisk.new()
-
-const down = "\x1b[B"
-const right = "\x1b[C"
-
-type Screen { state: State, session: ui.Session = ui.Session.new((80, 24)) }
-
-fn Screen.new(layout: Layout, messages: [Text]) -> Screen {
-  Screen { state: State { app: App(layout, messages), file: LayoutFile.open("layout.txt") } }
-}
-
-fn standard_screen() -> Screen { Screen(standard(), ["qq \u{5d0}\n", "f"]) }
-
-fn Screen.frame(edit self) -> tui.Frame {
-  @session.render((edit provider) => with ui.View = edit provider { show(edit @state) })
-}
-
-// Returns what's then on the screen, with each run of spaces made into one.
-fn Screen.press(edit self, keys: Str) -> Text {
-  @session.send_keys(keys)
-  @frame().text().lines().map(line => line.words().list().join(" ")).join("\n")
-}
-
-fn Screen.highlighted(edit self) -> Text { ui.highlighted_text(@frame()).trim() }
 
 test "the first screen has the table, the totals and the finger load" {
   var screen = standard_screen()
@@ -123,25 +98,6 @@ test "a save that fails is reported, keeps the old file, and doesn't quit" {
   expect Fs.files["layout.txt"] == plain_table.format(standard())
 }
 
-test "a message's keys are shown above what they type" {
-  var screen = standard_screen()
-  expect screen.press("2").contains("qq ⟨alef⟩")
-  expect screen.press("").contains("Q Q Space Caps T Enter\nq q space Switch alef enter")
-  expect screen.press(down).contains("1 stroke, effort 1 awkward\nF\nf")
-}
-
-test "a long sequence scrolls, and remembers the switches that are out of sight" {
-  var screen = Screen(standard(), ["\u{5d0}".repeat(199) + "\u{5ea}"])
-  expect screen.press("2").contains("…\nalef")
-  expect screen.press(right.repeat(30)).contains("(from stroke 201) awkward\n,\ntav")
-  expect screen.press("\x1b[D").contains("(from stroke 193)")
-}
-
-test "a sequence that an edit has shortened is still in view" {
-  var screen = Screen(standard(), ["é".repeat(6)])
-  expect screen.press("2{right}1\ré\r2").contains("Q Q Q Q Q Q")
-}
-
 test "each thing that's impossible has its reason" {
   layout = layout_of(["Caps en Switch", "F en a", "J he b", "K en+altgr c"])
   var screen = Screen(layout, ["ba", "cdd"])
@@ -153,14 +109,6 @@ test "each thing that's impossible has its reason" {
     d 2 2 no available key types it
     c 1 2 K in en+altgr is out of reach
     """)
-}
-
-test "a suggested swap can be taken, and isn't offered once its key is pinned" {
-  var screen = standard_screen()
-  expect screen.press("4").contains("English Q (q Q) D (d D) 8")
-  expect screen.press("\r").contains("Effort 19 (-8)")
-  text = screen.press("u1p4")
-  expect text.contains("T (alef T)") and not text.contains("(q Q)")
 }
 
 type Choices = List<u8> where it.size <= 60

@@ -1,0 +1,33 @@
+// Runs the whole view with no terminal, for each page's tests. They have to provide a disk.
+import io
+import extra/term_ui as ui
+import extra/tui
+import ./layout { Layout }
+import ./layout_file { LayoutFile }
+import ./plain_table { standard }
+import ./view
+
+pub const down = "\x1b[B"
+pub const right = "\x1b[C"
+
+pub data Screen { state: view.State, session: ui.Session = ui.Session.new((80, 24)) }
+
+// The standard layout starts with no file, as it does for a new designer.
+pub fn Screen.new(layout: Layout, messages: [Text]) -> Screen {
+  if layout != standard() { io.save("layout.txt", plain_table.format(layout)) }
+  Screen { state: view.State(LayoutFile.open("layout.txt"), messages) }
+}
+
+pub fn standard_screen() -> Screen { Screen(standard(), ["qq \u{5d0}\n", "f"]) }
+
+pub fn Screen.frame(edit self) -> tui.Frame {
+  @session.render((edit provider) => with ui.View = edit provider { view.show(edit @state) })
+}
+
+// Returns what's then on the screen, with each run of spaces made into one.
+pub fn Screen.press(edit self, keys: Str) -> Text {
+  @session.send_keys(keys)
+  @frame().text().lines().map(line => line.words().list().join(" ")).join("\n")
+}
+
+pub fn Screen.highlighted(edit self) -> Text { ui.highlighted_text(@frame()).trim() }
