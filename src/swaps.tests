@@ -2,6 +2,7 @@ import random
 import ./helpers { layout_of }
 import ./layout { layers }
 import ./model
+import ./plain_table { standard }
 
 test "the commonest character goes to the easiest key that isn't pinned" {
   var layout = layout_of(["= en a", "= en+shift A", "= he alef", "Q en b", "R en c"])
@@ -36,4 +37,71 @@ test "a suggestion saves what it promised, loses no message and leaves pinned ke
   }
 
   expect tried_count > 100
+}
+
+// What the present sequences would save, a stroke at a time. Caps has to be the only switch.
+fn plain_saving(replay: Replay, swap: Swap) -> Int {
+  var saving = 0
+  for message in replay.messages {
+    :typed(strokes) = message.outcome else continue
+    var is_affected = swap.language is :english
+    for stroke in strokes {
+      if is_affected { saving += stroke.effort() - followed(swap, stroke).effort() }
+      if stroke.key is :caps { is_affected = not is_affected }
+    }
+  }
+
+  saving
+}
+
+fn followed(swap: Swap, stroke: Stroke) -> Stroke {
+  pair = [swap.first, swap.second]
+  match stroke.keys().map(key => if pair.find(key) is some(at) { pair[1 - at] } else { key }) {
+    [key] => Stroke { key }
+    [first, key] => Stroke { held: :one(first), key }
+    [first, second, key] => Stroke { held: :two(first, second), key }
+    else => panic("a stroke has one to three keys")
+  }
+}
+
+// Takes the best swap that's left, up to ten times, and rules out those that share a key with it.
+fn plain_suggestions(replay: Replay) -> List<Suggestion> {
+  var left = List<Suggestion>(), chosen = List<Suggestion>()
+  free = Key.all.filter(key => not replay.layout.is_pinned(key))
+  for language in Language.all {
+    for first in free {
+      for second in free.filter(key => Int(key) > Int(first)) {
+        swap = Swap { language, first, second }
+        left.push(Suggestion { swap, saving: plain_saving(replay, swap) })
+      }
+    }
+  }
+
+  while chosen.size < 10 and left.find_min_by(next => -next.saving) is some(at) {
+    best = copy left[at]
+    if best.saving <= 0 { break }
+    chosen.push(best)
+    for key in [best.swap.first, best.swap.second] {
+      left.retain(next => {
+        next.swap.language != best.swap.language or not [next.swap.first, next.swap.second].has(key)
+      })
+    }
+  }
+
+  chosen
+}
+
+test "the suggestions are the ten best that share no key" {
+  set_time_limit(120s)
+  var layout = standard(), rng = random.new(4), sizes = List<Int>()
+  layout.assign(:b, Layer { language: :english, level: :both }, :character('ß'))
+  for round in 0..20 {
+    for key in Key.all { layout.set_pinned(key, rng.below(20) < round) }
+    replay = Replay(layout, ["Éxtra ßß, my \u{5d8}\u{5e0}\u{5bc}\u{5e4} 1=6\n", "\u{5d0}Yy", "ñ"])
+    suggestions = suggest(replay)
+    expect suggestions == plain_suggestions(replay)
+    sizes.push(suggestions.size)
+  }
+
+  expect sizes.has(10) and sizes.any(size => 0 < size < 10)
 }
