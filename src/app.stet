@@ -2,6 +2,7 @@
 import ./board { Key, key_count }
 import ./layout { Action, Cell, Layout, Swap, layers }
 import ./replay { Replay, Totals }
+import ./swaps { avoids_pins, keeps_pinned_keys }
 
 pub type App {
   // The layout is kept only inside its replay, so the figures can't be for some other layout.
@@ -52,7 +53,12 @@ pub fn App.mark_or_exchange(edit self) {
 
 pub fn App.unmark(edit self) { @marked = none }
 
-pub fn App.swap_keys(edit self, swap: Swap) { @change_to(@replay.layout.swapped(swap)) }
+pub fn App.swap_keys(edit self, swap: Swap) {
+  proved require avoids_pins(@replay.layout, swap)
+  claim keeps_pinned_keys(old @replay.layout, @replay.layout)
+
+  @change_to(@replay.layout.swapped(swap))
+}
 
 pub fn App.undo(edit self) {
   if @history.pop() is some(layout) { @retype_on(layout.value) }

@@ -9,13 +9,22 @@ const max_suggestions = 10
 // can only find something cheaper than that.
 pub data Suggestion { swap: Swap, saving: Int }
 
-spec fn avoids_pins(layout: Layout, swap: Swap) -> Bool {
+pub spec fn avoids_pins(layout: Layout, swap: Swap) -> Bool {
   not layout.is_pinned(swap.first) and not layout.is_pinned(swap.second)
+}
+
+// The same keys are pinned, and each of them does what it did on every layer.
+pub spec fn keeps_pinned_keys(before: Layout, after: Layout) -> Bool {
+  every key: Key, layer: Layer {
+    after.is_pinned(key) == before.is_pinned(key)
+      and (not before.is_pinned(key) or after.action(key, layer) == before.action(key, layer))
+  }
 }
 
 // The best comes first. No two move the same key in the same language.
 pub fn suggest(replay: Replay) -> List<Suggestion> {
   claim every suggestion in result { avoids_pins(replay.layout, suggestion.swap) }
+  claim result.size <= 10
 
   var chosen = List<Suggestion>()
   for candidate in improvements(replay).sorted_by(found => -found.saving) {

@@ -7,9 +7,11 @@ import ./figures
 import ./layout { Language, Layer, Layout, Level }
 import ./names
 import ./styles
-import ./swaps { Suggestion, suggest }
+import ./swaps { Suggestion, keeps_pinned_keys, suggest }
 
 pub fn show(edit app: App, edit selected: Size) {
+  claim keeps_pinned_keys(old app.replay.layout, app.replay.layout)
+
   // These are worked out for every frame, so that they can't be older than a pin.
   suggestions = suggest(app.replay)
   if suggestions.is_empty() {
