@@ -7,6 +7,7 @@ import ./layout { Cell, Layer, Layout, layers }
 import ./names
 import ./replay { Replay }
 import ./styles
+import ./typing { can_reach }
 
 const heading_rows = 2
 const pin_left = 7
@@ -85,6 +86,11 @@ fn first_visible_column(widths: [Int], cursor: Int, room: Int) -> Int {
 }
 
 fn style_of(replay: Replay, cell: Cell) -> Style {
+  // Just the cells that have something in them, and that no keys lead to, are struck out in red.
+  claim result.strike
+    == (replay.layout.action(cell.key, cell.layer) != :empty and not can_reach(replay.layout, cell))
+  claim (result.color is :red) == result.strike
+
   match replay.layout.action(cell.key, cell.layer) {
     :empty => styles.muted
     _ if not replay.reachable.has(cell) => Style { ..styles.bad, strike: true }

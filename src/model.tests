@@ -13,6 +13,8 @@ table Spot | key: Key | finger: Int | effort: Int {
   equals   | :equals  | 4           | 9
 }
 
+pub const keys: List<Key> = Spot.all.map(spot => spot.key)
+
 const letters = ['e', 'é', '\u{5d1}', '\u{5bc}', ' ']
 
 const other_actions: List<Action> = [

@@ -1,7 +1,9 @@
 // All that a layout can type, and the cheapest way to type each piece of text in each language.
 import ./board { Held, Key, Stroke }
 import ./layout { Action, Cell, Language, Layer, Layout }
-import ./typing { Piece, accented, action_of, after_strokes, level_held, level_of, types }
+import ./typing {
+  Piece, accented, action_of, after_strokes, can_reach, leads_to, level_held, level_of, types,
+}
 
 // A character's stroke, and the accent key that comes before it, if any.
 pub data Way { accent: Stroke? = none, stroke: Stroke }
@@ -249,14 +251,49 @@ pub proof fn way_adds_its_piece(layout: Layout, strokes: [Stroke], way: Way, pie
 
 // The cells that a tap can land on, starting from English.
 pub fn Repertoire.reachable_cells(self) -> Set<Cell> {
-  var cells = Set<Cell>()
-  for language in Language.all {
-    if language is :hebrew and @english.switch is none { continue }
-    for stroke in candidate_strokes(@layout, language) {
-      level = level_of(@layout, language, stroke) else continue
-      cells.add(Cell { key: stroke.key, layer: Layer { language, level } })
-    }
+  claim every cell in result { can_reach(@layout, cell) }
+  claim every start: [Stroke], stroke: Stroke, cell: Cell {
+    if leads_to(@layout, start, stroke, cell) { result.has(cell) }
+  } by {
+    hebrew_needs_a_switch(self, start)
+  }
+
+  var cells = cells_in(@layout, :english, proof_only([]))
+  if @switch_from(:english) is some(switch) {
+    cells.add_all(cells_in(@layout, :hebrew, proof_only([switch])))
   }
 
   cells
+}
+
+// `start` is the switch to that language, if it needs one.
+fn cells_in(layout: Layout, language: Language, start: ProofOnly<List<Stroke>>) -> Set<Cell> {
+  proved require after_strokes(layout, start) is some(typed) and typed.language == language
+  proved require start.size <= 1
+  claim every cell in result { can_reach(layout, cell) }
+  claim every stroke: Stroke {
+    if level_of(layout, language, stroke) is some(level) {
+      result.has(Cell { key: stroke.key, layer: Layer { language, level } })
+    }
+  }
+
+  var cells = Set<Cell>()
+  for stroke in candidate_strokes(layout, language) {
+    level = level_of(layout, language, stroke) else continue
+    cell = Cell { key: stroke.key, layer: Layer { language, level } }
+    prove leads_to(layout, start, stroke, cell)
+    cells.add(cell)
+  }
+
+  cells
+}
+
+proof fn hebrew_needs_a_switch(repertoire: Repertoire, strokes: [Stroke]) {
+  claim if after_strokes(repertoire.layout, strokes) is some(typed) and typed.language is :hebrew {
+    repertoire.english.switch is not none
+  }
+
+  if strokes.size > 0 {
+    hebrew_needs_a_switch(repertoire, strokes[..strokes.size - 1])
+  }
 }

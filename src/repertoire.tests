@@ -1,4 +1,7 @@
+import random
 import ./helpers { layout_of }
+import ./layout { layers }
+import ./model
 
 fn has(cells: [Str], char: Char) -> Bool {
   Repertoire(layout_of(cells)).is_available(Piece { char })
@@ -48,4 +51,25 @@ test "each modifier and switch brings its cells within reach" {
     (["F he Shift"], 55),
   )
   expect Repertoire(layout_of(cells)).reachable_cells().size == count
+}
+
+test "a cell is within reach just if a typist could type a character that's put there" {
+  set_time_limit(120s)
+  var rng = random.new(5), seen = Set<(Layer, Bool)>()
+  for _ in 0..200 {
+    layout = model.random_layout(edit rng)
+    reachable = Repertoire(layout).reachable_cells()
+    for key in model.keys {
+      for layer in layers {
+        var marked = copy layout
+        marked.assign(key, layer, :character('#'))
+        is_typed = model.least_effort(marked, "#") is not none
+        expect reachable.has(Cell { key, layer }) == is_typed
+        seen.add((layer, is_typed))
+      }
+    }
+  }
+
+  // Each layer has had both answers, except that the first is always within reach.
+  expect seen.size == 2 * layers.size - 1
 }

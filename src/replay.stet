@@ -3,7 +3,7 @@ import ./board { Finger, Key, Stroke }
 import ./layout { Cell, Language, Layout, layers }
 import ./repertoire { Repertoire }
 import ./search { cheapest_sequence, effort_of }
-import ./typing { Piece, action_of, types }
+import ./typing { Piece, action_of, can_reach, types }
 
 pub type Outcome =
   | typed(List<Stroke>)
@@ -42,6 +42,7 @@ pub type Replay {
   pub readonly reachable: Set<Cell>,
 }
   claim every message in @messages { message.is_exact(@layout) and message.is_unbeaten(@layout) }
+  claim every cell: Cell { @reachable.has(cell) == can_reach(@layout, cell) }
 
 spec fn Message.is_exact(self, layout: Layout) -> Bool {
   :typed(strokes) = @outcome else return true

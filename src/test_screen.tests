@@ -31,3 +31,9 @@ pub fn Screen.press(edit self, keys: Str) -> Text {
 }
 
 pub fn Screen.highlighted(edit self) -> Text { ui.highlighted_text(@frame()).trim() }
+
+// The words that are drawn in a matching style, in reading order.
+pub fn Screen.words_where(edit self, matches: fn(tui.Style) -> Bool) -> Text {
+  runs = @frame().runs().flat_map(row => row.filter(run => matches(run.style)))
+  runs.map(run => run.text).join(" ").words().list().join(" ")
+}

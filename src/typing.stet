@@ -2,7 +2,7 @@
 // this.
 import unicode
 import ./board { Held, Stroke }
-import ./layout { Accent, Action, Language, Layer, Layout, Level }
+import ./layout { Accent, Action, Cell, Language, Layer, Layout, Level }
 
 // Returns none unless each key is a modifier on the layer that the keys before it have reached.
 pub fn level_held(layout: Layout, language: Language, held: Held) -> Level? {
@@ -116,4 +116,16 @@ pub spec fn after_strokes(layout: Layout, strokes: [Stroke]) -> Typed? {
 // Starting in English, every stroke can be made, and together they type exactly this text.
 pub spec fn types(layout: Layout, strokes: [Stroke], text: [Char]) -> Bool {
   after_strokes(layout, strokes) is some(typed) and typed.accent is none and typed.text == text
+}
+
+// After `start`, the stroke holds the keys for the cell's layer, and taps the cell's key.
+pub spec fn leads_to(layout: Layout, start: [Stroke], stroke: Stroke, cell: Cell) -> Bool {
+  after_strokes(layout, start) is some(typed)
+    and typed.language == cell.layer.language
+    and holds_keys_for(layout, cell.layer, stroke)
+    and stroke.key == cell.key
+}
+
+pub spec fn can_reach(layout: Layout, cell: Cell) -> Bool {
+  any start: [Stroke], stroke: Stroke { leads_to(layout, start, stroke, cell) }
 }
