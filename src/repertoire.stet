@@ -1,8 +1,11 @@
 // All that a layout can type, and the cheapest way to type each piece of text in each language.
+part repertoire_proof
+
 import ./board { Held, Key, Stroke }
 import ./layout { Action, Cell, Language, Layer, Layout }
 import ./typing {
-  Piece, accented, action_of, after_strokes, can_reach, leads_to, level_held, level_of, types,
+  Piece, accented, action_of, after_strokes, can_reach, can_type, leads_to, level_held, level_of,
+  types,
 }
 
 // A character's stroke, and the accent key that comes before it, if any.
@@ -225,8 +228,21 @@ pub fn Repertoire.way_to(self, language: Language, piece: Piece) -> Way? {
 
 pub fn Repertoire.is_available(self, piece: Piece) -> Bool {
   // What counts as available can really be typed, with every key that's needed on the way.
-  claim if result {
-    any strokes: [Stroke] { types(@layout, strokes, piece.text()) }
+  claim if result { can_type(@layout, piece.text()) }
+
+  // A character that can be typed at all is available, and so is what an accent key makes of one.
+  claim every strokes: [Stroke] {
+    if piece.mark is none and types(@layout, strokes, [piece.char]) { result }
+  } by {
+    lone_char_has_a_way(self, strokes, piece.char)
+  }
+
+  claim every start: [Stroke], way: Way {
+    if after_strokes(@layout, start) is some(typed) and way.gives(@layout, typed.language, piece) {
+      result
+    }
+  } by {
+    hebrew_needs_a_switch(self, start)
   }
 
   if @way_to(:english, piece) is some(way) {
@@ -286,14 +302,4 @@ fn cells_in(layout: Layout, language: Language, start: ProofOnly<List<Stroke>>) 
   }
 
   cells
-}
-
-proof fn hebrew_needs_a_switch(repertoire: Repertoire, strokes: [Stroke]) {
-  claim if after_strokes(repertoire.layout, strokes) is some(typed) and typed.language is :hebrew {
-    repertoire.english.switch is not none
-  }
-
-  if strokes.size > 0 {
-    hebrew_needs_a_switch(repertoire, strokes[..strokes.size - 1])
-  }
 }

@@ -3,7 +3,7 @@ import ./board { Finger, Key, Stroke }
 import ./layout { Cell, Language, Layout, layers }
 import ./repertoire { Repertoire }
 import ./search { cheapest_sequence, effort_of }
-import ./typing { Piece, action_of, can_reach, types }
+import ./typing { Piece, action_of, can_reach, can_type, types }
 
 pub type Outcome =
   | typed(List<Stroke>)
@@ -43,6 +43,8 @@ pub type Replay {
 }
   claim every message in @messages { message.is_exact(@layout) and message.is_unbeaten(@layout) }
   claim every cell: Cell { @reachable.has(cell) == can_reach(@layout, cell) }
+  claim every message in @messages { message.blames_fairly(@layout) }
+  claim every missing in @missing { missing.is_true_of(@layout) }
 
 spec fn Message.is_exact(self, layout: Layout) -> Bool {
   :typed(strokes) = @outcome else return true
@@ -56,6 +58,17 @@ spec fn Message.is_unbeaten(self, layout: Layout) -> Bool {
       @outcome is :typed(strokes) and effort_of(strokes) <= effort_of(other)
     }
   }
+}
+
+spec fn Message.blames_fairly(self, layout: Layout) -> Bool {
+  :lacks(chars) = @outcome else return true
+  every char in chars { @text.char_list().has(char) and not can_type(layout, [char]) }
+}
+
+spec fn Missing.is_true_of(self, layout: Layout) -> Bool {
+  if can_type(layout, [@char]) { return false }
+  cell = @cell else return true
+  layout.action(cell.key, cell.layer) == :character(@char)
 }
 
 pub fn Replay.new(layout: Layout, texts: [Text]) -> Replay {
@@ -81,6 +94,7 @@ pub fn Replay.texts(self) -> List<Text> { @messages.map(message => message.text)
 fn retype(repertoire: Repertoire, text: Str) -> Message {
   claim result.text == text and result.is_exact(repertoire.layout)
   claim result.is_unbeaten(repertoire.layout)
+  claim result.blames_fairly(repertoire.layout)
 
   chars = text.char_list()
   if cheapest_sequence(repertoire, chars) is some(strokes) {
@@ -92,6 +106,8 @@ fn retype(repertoire: Repertoire, text: Str) -> Message {
 }
 
 fn unavailable_chars(repertoire: Repertoire, chars: [Char]) -> List<Char> {
+  claim every char in result { chars.has(char) and not can_type(repertoire.layout, [char]) }
+
   var lacking = List<Char>()
   for at, char in chars {
     if repertoire.is_available(Piece { char }) { continue }
@@ -130,10 +146,17 @@ fn add_up(layout: Layout, usage: Usage) -> Totals {
 }
 
 fn list_missing(layout: Layout, messages: [Message]) -> List<Missing> {
+  proved require every message in messages { message.blames_fairly(layout) }
+  claim every missing in result { missing.is_true_of(layout) }
+
   var by_char = Map<Char, Missing>()
   for index, message in messages {
+    invariant every _, known in by_char { known.is_true_of(layout) }
+
     :lacks(chars) = message.outcome else continue
     for char in chars {
+      invariant every _, known in by_char { known.is_true_of(layout) }
+
       edit missing = by_char.get_or_insert_by(char, () => {
         Missing { char, count: 0, first_line: index + 1, cell: find_cell(layout, char) }
       })
@@ -146,6 +169,8 @@ fn list_missing(layout: Layout, messages: [Message]) -> List<Missing> {
 }
 
 fn find_cell(layout: Layout, char: Char) -> Cell? {
+  claim if result is some(cell) { layout.action(cell.key, cell.layer) == :character(char) }
+
   for key in Key.all {
     for layer in layers {
       if layout.action(key, layer) == :character(char) { return Cell { key, layer } }

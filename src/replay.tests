@@ -47,3 +47,21 @@ test "a message is only called stranded if a way back to English would mend it" 
 
   expect stranded_count > 0
 }
+
+test "a key for each character that's blamed, and a way back to English, mend any message" {
+  var rng = random.new(6), mended_count = 0
+  spare_keys: List<Key> = [:q, :w, :e, :r, :t]
+  for _ in 0..500 {
+    var layout = model.random_layout(edit rng)
+    texts = [model.random_text(edit rng), model.random_text(edit rng)]
+    for index, missing in Replay(layout, texts).missing {
+      layout.assign(spare_keys[index], layers[0], :character(missing.char))
+      mended_count += 1
+    }
+
+    layout.assign(:caps, Layer { language: :hebrew, level: :base }, :switch)
+    expect Replay(layout, texts).impossible_lines == []
+  }
+
+  expect mended_count > 100
+}

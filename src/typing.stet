@@ -118,6 +118,10 @@ pub spec fn types(layout: Layout, strokes: [Stroke], text: [Char]) -> Bool {
   after_strokes(layout, strokes) is some(typed) and typed.accent is none and typed.text == text
 }
 
+pub spec fn can_type(layout: Layout, text: [Char]) -> Bool {
+  any strokes: [Stroke] { types(layout, strokes, text) }
+}
+
 // After `start`, the stroke holds the keys for the cell's layer, and taps the cell's key.
 pub spec fn leads_to(layout: Layout, start: [Stroke], stroke: Stroke, cell: Cell) -> Bool {
   after_strokes(layout, start) is some(typed)
