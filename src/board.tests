@@ -26,3 +26,21 @@ test "a long reach or a finger that's needed twice is awkward" {
 }
 
 expect Stroke { held: :two(:right_alt, :left_shift), key: :j }.label() == "RAlt+LShift+J"
+
+test "each key has a touch typist's finger, and its distance from the home row" {
+  (finger, strain, keys) = each(
+    (Finger.left_little, 2, "`:3 1:2 Tab:2 Q:1 Caps:1 A:0 LShift:1 Z:1"),
+    (Finger.left_ring, 1, "2:2 W:1 S:0 X:1"),
+    (Finger.left_middle, 0, "3:2 E:1 D:0 C:1"),
+    (Finger.left_index, 0, "4:2 5:2 R:1 T:1 F:0 G:1 V:1 B:2"),
+    (Finger.left_thumb, 0, "LAlt:1"),
+    (Finger.right_little, 2, "0:2 -:2 =:3 P:1 [:1 ]:2 \\:3 ;:0 ':1 Enter:2 /:1 RShift:1"),
+    (Finger.right_ring, 1, "9:2 O:1 L:0 .:1"),
+    (Finger.right_middle, 0, "8:2 I:1 K:0 ,:1"),
+    (Finger.right_index, 0, "6:3 7:2 Y:2 U:1 H:1 J:0 N:1 M:1"),
+    (Finger.right_thumb, 0, "Space:0 RAlt:1"),
+  )
+  own = Key.all.filter(key => key.finger == finger)
+  expect own.map(key => "{key.label}:{key.reach}").join(" ") == keys
+  expect finger.strain == strain and finger.name.ends_with(finger.label)
+}

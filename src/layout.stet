@@ -11,6 +11,8 @@ pub table Language.other(self) -> Language {
   :hebrew  => :english
 }
 
+claim every language: Language { language.other() != language }
+
 // Each language has a layer for each level. `both` is Shift and AltGr together.
 pub type Level = base | shift | altgr | both
 
@@ -54,12 +56,24 @@ pub fn Layout.action(self, key: Key, layer: Layer) -> Action {
 }
 
 pub fn Layout.assign(edit self, key: Key, layer: Layer, action: Action) {
+  claim every at: Key, on: Layer {
+    @action(at, on) == if at == key and on == layer { action } else { (old self).action(at, on) }
+  }
+
+  claim every at: Key { @is_pinned(at) == (old self).is_pinned(at) }
+
   @rows[Int(key)].actions[Int(layer.language)][Int(layer.level)] = action
 }
 
 pub fn Layout.is_pinned(self, key: Key) -> Bool { @rows[Int(key)].is_pinned }
 
 pub fn Layout.set_pinned(edit self, key: Key, is_pinned: Bool) {
+  claim every at: Key {
+    @is_pinned(at) == if at == key { is_pinned } else { (old self).is_pinned(at) }
+  }
+
+  claim every at: Key, on: Layer { @action(at, on) == (old self).action(at, on) }
+
   @rows[Int(key)].is_pinned = is_pinned
 }
 

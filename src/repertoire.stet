@@ -168,6 +168,14 @@ fn add_ways_to(
 
   keep_if_cheaper(edit ways, Piece { char }, Way { stroke })
   for action, first in strokes {
+    invariant offers(ways, Piece { char }, stroke.effort())
+    invariant every piece, way in old ways { offers(ways, piece, way.effort()) }
+    invariant every done, earlier in strokes {
+      if done is :accent(mark) and not _rest.has(done) {
+        offers(ways, accented(mark, char), earlier.effort() + stroke.effort())
+      }
+    }
+
     :accent(accent) = action else continue
     keep_if_cheaper(edit ways, accented(accent, char), Way { accent: first, stroke })
   }

@@ -83,8 +83,24 @@ table standing_alone(accent: Char) -> Char {
   else      => accent
 }
 
+// The rule for accent keys, as README.md and NOTES.md give it. It's kept apart from `accented` and
+// `standing_alone`, so that a slip in them can't also change what they're proved against.
+spec fn text_after_accent(accent: Accent, char: Char) -> [Char] {
+  match (accent, char) {
+    ('\u{300}', ' ') => ['\u{60}']
+    ('\u{301}', ' ') => ['\u{b4}']
+    ('\u{302}', ' ') => ['\u{5e}']
+    ('\u{303}', ' ') => ['\u{7e}']
+    ('\u{308}', ' ') => ['\u{a8}']
+    (_, ' ') => [accent]
+    else => if unicode.compose_chars(char, accent) is some(one) { [one] } else { [char, accent] }
+  }
+}
+
 // Unicode composes no Hebrew letter with its point, so those come out as two characters.
 pub fn accented(accent: Accent, char: Char) -> Piece {
+  claim result.text() == text_after_accent(accent, char)
+
   if char == ' ' { return Piece { char: standing_alone(accent) } }
   if unicode.compose_chars(char, accent) is some(composed) { return Piece { char: composed } }
   Piece { char, mark: accent }
@@ -102,7 +118,7 @@ pub spec fn after_stroke(layout: Layout, before: Typed, stroke: Stroke) -> Typed
     (none, :switch) => Typed { ..before, language: before.language.other() }
     (some(accent), :character(char)) => Typed {
       language: before.language,
-      text: before.text + accented(accent, char).text(),
+      text: before.text + text_after_accent(accent, char),
     }
     else => none
   }
