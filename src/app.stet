@@ -14,8 +14,12 @@ pub type App {
   pub readonly earlier_totals: Totals? = none,
   history: List<Frozen<Layout>> = [],
 }
+  // No edit changes the sample.
+  claim every method { @replay.texts() == (old @replay).texts() }
 
 pub fn App.new(layout: Layout, messages: [Text]) -> App {
+  claim result.replay.layout == layout and result.replay.texts() == messages
+
   App { replay: Frozen.of(Replay(layout, messages)) }
 }
 

@@ -36,6 +36,12 @@ fn run_on_screen(edit state: view.State) -> ui.Ending {
 }
 
 fn load(options: Options) -> view.State {
+  claim if succeeds {
+    any io.read_text(path, _) returned text {
+      path == options.sample.path() and sample.are_lines_of(result.app.replay.texts(), text)
+    }
+  }
+
   file = LayoutFile.open(options.layout.path())
   view.State(file, sample.split_messages(io.read_text(options.sample.path())))
 }

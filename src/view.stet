@@ -47,6 +47,8 @@ fn State.save(edit self, replaces_others_work: Bool = false) {
 
 // This runs several times for each key, so it changes the state only inside a handler.
 pub fn show(edit state: State) {
+  claim state.app.replay.texts() == (old state.app.replay).texts()
+
   ui.row(gap: 3, () => {
     show_tabs(edit state.page)
     ui.spacer()
