@@ -1,9 +1,11 @@
 // Retypes every message on a layout, and counts what that took.
+part replay_figures
+
 import ./board { Finger, Key, Stroke }
 import ./layout { Cell, Language, Layout, layers }
 import ./repertoire { Repertoire }
 import ./search { cheapest_sequence, effort_of }
-import ./typing { Piece, action_of, can_reach, can_type, types }
+import ./typing { Piece, action_of, can_reach, can_type, language_after, types }
 
 pub type Outcome =
   | typed(List<Stroke>)
@@ -45,6 +47,9 @@ pub type Replay {
   claim every cell: Cell { @reachable.has(cell) == can_reach(@layout, cell) }
   claim every message in @messages { message.blames_fairly(@layout) }
   claim every missing in @missing { missing.is_true_of(@layout) }
+  claim every figure: Figure {
+    @totals.figure(figure) == figure.of_messages(@layout, @messages)
+  }
 
 spec fn Message.is_exact(self, layout: Layout) -> Bool {
   :typed(strokes) = @outcome else return true
@@ -119,12 +124,27 @@ fn unavailable_chars(repertoire: Repertoire, chars: [Char]) -> List<Char> {
 }
 
 fn count_usage(layout: Layout, messages: [Message]) -> Usage {
+  claim every figure: Figure {
+    figure.of_usage(layout, result.entry_list()) == figure.of_messages(layout, messages)
+  }
+
   var usage: Usage = Map()
-  for message in messages {
+  for index, message in messages {
+    invariant every figure: Figure {
+      figure.of_usage(layout, usage.entry_list()) == figure.of_messages(layout, messages[..index])
+    }
+
     :typed(strokes) = message.outcome else continue
     var language = Language.english
-    for stroke in strokes {
-      usage.increment((language, stroke))
+    for at, stroke in strokes {
+      invariant language == language_after(layout, strokes[..at])
+      invariant every figure: Figure {
+        figure.of_usage(layout, usage.entry_list())
+          == figure.of_messages(layout, messages[..index])
+            + figure.of_sequence(layout, strokes[..at])
+      }
+
+      count_stroke(edit usage, language, stroke)
       if action_of(layout, language, stroke) is :switch { language = language.other() }
     }
   }
@@ -132,17 +152,55 @@ fn count_usage(layout: Layout, messages: [Message]) -> Usage {
   usage
 }
 
+fn count_stroke(edit usage: Usage, language: Language, stroke: Stroke) {
+  claim every figure: Figure, layout: Layout {
+    figure.of_usage(layout, usage.entry_list())
+      == figure.of_usage(layout, (old usage).entry_list())
+        + figure.of_stroke(layout, language, stroke)
+  }
+
+  usage.get_or_insert((language, stroke), 0) += 1
+}
+
 fn add_up(layout: Layout, usage: Usage) -> Totals {
+  claim every figure: Figure {
+    result.figure(figure) == figure.of_usage(layout, usage.entry_list())
+  }
+
   var totals = Totals {}
-  for (language, stroke), count in usage {
-    totals.effort += count * stroke.effort()
-    totals.strokes += count
-    if stroke.is_awkward() { totals.awkward += count }
-    if action_of(layout, language, stroke) is :switch { totals.switches += count }
-    for key in stroke.keys() { totals.presses.get_or_insert(key, 0) += count }
+  entries = usage.entry_list()
+  for index, entry in entries {
+    invariant every figure: Figure {
+      totals.figure(figure) == figure.of_usage(layout, entries[..index])
+    }
+
+    (language, stroke) = entry.key
+    totals.add(layout, language, stroke, entry.value)
   }
 
   totals
+}
+
+fn Totals.add(edit self, layout: Layout, language: Language, stroke: Stroke, count: Int) {
+  claim every figure: Figure {
+    @figure(figure)
+      == (old self).figure(figure) + count * figure.of_stroke(layout, language, stroke)
+  }
+
+  @effort += count * stroke.effort()
+  @strokes += count
+  if stroke.is_awkward() { @awkward += count }
+  if action_of(layout, language, stroke) is :switch { @switches += count }
+
+  keys = stroke.keys()
+  for index, key in keys {
+    invariant every other: Key {
+      (@presses.get(other) else 0)
+        == ((old @presses).get(other) else 0) + count * keys[..index].count_of(other)
+    }
+
+    @presses.get_or_insert(key, 0) += count
+  }
 }
 
 fn list_missing(layout: Layout, messages: [Message]) -> List<Missing> {

@@ -129,6 +129,15 @@ pub spec fn after_strokes(layout: Layout, strokes: [Stroke]) -> Typed? {
   after_stroke(layout, try after_strokes(layout, strokes[..strokes.size - 1]), last)
 }
 
+// The language that the keyboard is in, even after a stroke that did nothing.
+pub spec fn language_after(layout: Layout, strokes: [Stroke]) -> Language {
+  claim if after_strokes(layout, strokes) is some(typed) { result == typed.language }
+
+  last = strokes.last() else return :english
+  before = language_after(layout, strokes[..strokes.size - 1])
+  if action_of(layout, before, last) is :switch { before.other() } else { before }
+}
+
 // Starting in English, every stroke can be made, and together they type exactly this text.
 pub spec fn types(layout: Layout, strokes: [Stroke], text: [Char]) -> Bool {
   after_strokes(layout, strokes) is some(typed) and typed.accent is none and typed.text == text

@@ -1,0 +1,42 @@
+// What each total means, counted a stroke at a time. The code counts like strokes together.
+part of replay
+
+spec type Figure = effort | strokes | awkward | switches | presses(Key)
+
+spec fn Figure.of_stroke(self, layout: Layout, language: Language, stroke: Stroke) -> Int {
+  match self {
+    :effort => stroke.effort()
+    :strokes => 1
+    :awkward => if stroke.is_awkward() { 1 } else { 0 }
+    :switches => if action_of(layout, language, stroke) is :switch { 1 } else { 0 }
+    :presses(key) => stroke.keys().count_of(key)
+  }
+}
+
+spec fn Figure.of_sequence(self, layout: Layout, strokes: [Stroke]) -> Int {
+  last = strokes.last() else return 0
+  start = strokes[..strokes.size - 1]
+  @of_sequence(layout, start) + @of_stroke(layout, language_after(layout, start), last)
+}
+
+spec fn Figure.of_message(self, layout: Layout, message: Message) -> Int {
+  if message.outcome is :typed(strokes) { @of_sequence(layout, strokes) } else { 0 }
+}
+
+spec fn Figure.of_messages(self, layout: Layout, messages: [Message]) -> Int {
+  messages.sum(message => @of_message(layout, message))
+}
+
+spec fn Figure.of_usage(self, layout: Layout, usage: [MapEntry<(Language, Stroke), Int>]) -> Int {
+  usage.sum(entry => entry.value * @of_stroke(layout, entry.key.0, entry.key.1))
+}
+
+spec fn Totals.figure(self, figure: Figure) -> Int {
+  match figure {
+    :effort => @effort
+    :strokes => @strokes
+    :awkward => @awkward
+    :switches => @switches
+    :presses(key) => @presses.get(key) else 0
+  }
+}
