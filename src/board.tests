@@ -44,3 +44,14 @@ test "each key has a touch typist's finger, and its distance from the home row" 
   expect own.map(key => "{key.label}:{key.reach}").join(" ") == keys
   expect finger.strain == strain and finger.name.ends_with(finger.label)
 }
+
+test "a stroke's label gives its keys in the order that they're pressed" (stroke: Stroke) {
+  keys =
+    stroke.label().split('+').filter_map(label => Key.all.find_where(key => key.label == label))
+  expect stroke == match keys.map(index => Key.all[index]) {
+    [key] => Stroke { key }
+    [first, key] => Stroke { held: :one(first), key }
+    [first, second, key] => Stroke { held: :two(first, second), key }
+    else => panic("a label has one to three keys")
+  }
+}

@@ -2,11 +2,11 @@
 import extra/term_ui as ui
 import extra/tui { Frame, Style }
 import ./board { Stroke }
-import ./layout { Language, Layout }
+import ./captions
+import ./layout { Layout }
 import ./names
 import ./replay { Message, Replay }
 import ./styles
-import ./typing { action_of }
 
 // A message may be far too long to spell out for every frame.
 const preview_bytes = 1000
@@ -65,28 +65,16 @@ fn show_sequence(layout: Layout, strokes: [Stroke], edit first: Size) {
   }
 }
 
-// Each stroke's keys go above what they do.
 fn draw_strokes(edit frame: Frame, layout: Layout, strokes: [Stroke], first: Size) {
-  var language = Language.english, left = 0, top = 0
-  for index, stroke in strokes {
-    action = action_of(layout, language, stroke)
-    if action is :switch { language = language.other() }
-    if index < first { continue }
+  shown = captions.lay_out(layout, strokes, first, frame.columns, frame.rows)
+  for caption in shown {
+    keys_style = if caption.stroke.is_awkward() { awkward_style } else { styles.heading }
+    name_style = if caption.action is :character(_) { styles.muted } else { styles.special }
+    frame.put(caption.left, caption.top, caption.keys, keys_style)
+    frame.put(caption.left, caption.top + 1, caption.name, name_style)
+  }
 
-    (keys, name) = (stroke.label(), names.of_action(action))
-    width = max(keys.char_count(), name.char_count())
-    if left > 0 and left + width >= frame.columns {
-      if top + 4 > frame.rows { return frame.put(frame.columns - 1, top, "…", styles.plain) }
-      (left, top) = (0, top + 2)
-    }
-
-    frame.put(left, top, keys, if stroke.is_awkward() { awkward_style } else { styles.heading })
-    frame.put(
-      left,
-      top + 1,
-      name,
-      if action is :character(_) { styles.muted } else { styles.special },
-    )
-    left += width + 1
+  if first + shown.size < strokes.size and shown.last() is some(last) {
+    frame.put(frame.columns - 1, last.top, "…", styles.plain)
   }
 }

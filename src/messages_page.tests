@@ -22,3 +22,19 @@ test "a sequence that an edit has shortened is still in view" {
   var screen = Screen(standard(), ["é".repeat(6)])
   expect screen.press("2{right}1\ré\r2").contains("Q Q Q Q Q Q")
 }
+
+test "just the awkward strokes are underlined" {
+  var screen = Screen(standard(), ["fy1Aj\n"])
+  _ = screen.press("2")
+  expect screen.words_where(style => style == awkward_style) == "awkward Y 1 Enter"
+}
+
+test "the list marks each message that can't be typed" {
+  var screen = Screen(standard(), ["a\n", "ñ\n", "b"])
+  expect screen.press("2").contains("\n1 a\n2 ✗ ñ\n3 b\n")
+}
+
+test "an empty sample has no sequence" {
+  var screen = Screen(standard(), [])
+  expect screen.press("2{down}{right}").contains("The sample is empty.")
+}
