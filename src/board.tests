@@ -1,3 +1,5 @@
+import ./helpers { stroke_of }
+
 test "no two keys have the same label" {
   expect Set.of(Key.all.map(key => "{key.label}")).size == key_count
 }
@@ -46,12 +48,5 @@ test "each key has a touch typist's finger, and its distance from the home row" 
 }
 
 test "a stroke's label gives its keys in the order that they're pressed" (stroke: Stroke) {
-  keys =
-    stroke.label().split('+').filter_map(label => Key.all.find_where(key => key.label == label))
-  expect stroke == match keys.map(index => Key.all[index]) {
-    [key] => Stroke { key }
-    [first, key] => Stroke { held: :one(first), key }
-    [first, second, key] => Stroke { held: :two(first, second), key }
-    else => panic("a label has one to three keys")
-  }
+  expect stroke_of(stroke.label()) == stroke
 }

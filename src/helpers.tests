@@ -1,4 +1,4 @@
-import ./board { Key }
+import ./board { Key, Stroke }
 import ./layout { Layout, layers }
 import ./names
 
@@ -8,11 +8,25 @@ pub fn layout_of(cells: [Str]) -> Layout {
   for cell in cells {
     [key, layer, action] = cell.words().list() else panic("a cell is three words")
     layout.assign(
-      Key.all.first_where(known => known.label == key) else panic("no such key"),
+      key_of(key),
       layers.first_where(known => known.label() == layer) else panic("no such layer"),
       names.parse_action(action) else panic("no such action"),
     )
   }
 
   layout
+}
+
+// Reads a stroke such as "RAlt+LShift+J".
+pub fn stroke_of(label: Str) -> Stroke {
+  match label.split('+').map(part => key_of(part)) {
+    [key] => Stroke { key }
+    [first, key] => Stroke { held: :one(first), key }
+    [first, second, key] => Stroke { held: :two(first, second), key }
+    else => panic("a stroke has one to three keys")
+  }
+}
+
+fn key_of(label: Str) -> Key {
+  Key.all.first_where(known => known.label == label) else panic("no such key")
 }

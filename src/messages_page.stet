@@ -2,7 +2,7 @@
 import extra/term_ui as ui
 import extra/tui { Frame, Style }
 import ./board { Stroke }
-import ./captions
+import ./captions { Caption, lay_out }
 import ./layout { Layout }
 import ./names
 import ./replay { Message, Replay }
@@ -54,19 +54,29 @@ fn show_sequence(layout: Layout, strokes: [Stroke], edit first: Size) {
     ui.label("awkward", style: awkward_style)
   })
 
-  ui.canvas((edit frame) => draw_strokes(edit frame, layout, strokes, first))
+  ui.with_size((columns, rows) => show_strokes(layout, strokes, edit first, columns, rows))
+}
 
-  if first >= strokes_per_scroll and ui.is_pressed(:left, help: "earlier strokes") {
-    first -= strokes_per_scroll
+// A small screen scrolls by fewer strokes, so that none is passed over unseen.
+fn show_strokes(layout: Layout, strokes: [Stroke], edit first: Size, columns: Size, rows: Size) {
+  shown = lay_out(layout, strokes, first, columns, rows)
+  has_more = first + shown.size < strokes.size
+  ui.canvas((edit frame) => draw_captions(edit frame, shown, has_more))
+
+  if first > 0 and ui.is_pressed(:left, help: "earlier strokes") {
+    var start: Size = max(first - strokes_per_scroll, 0)
+    while start + lay_out(layout, strokes, start, columns, rows).size < first { start += 1 }
+    first = start
   }
 
-  if first + strokes_per_scroll < strokes.size and ui.is_pressed(:right, help: "later strokes") {
-    first += strokes_per_scroll
+  // The help for Right stays at the end. If it went, Left might count on a row that it then lost.
+  next = first + min(strokes_per_scroll, shown.size)
+  if (first > 0 or next < strokes.size) and ui.is_pressed(:right, help: "later strokes") {
+    if next < strokes.size { first = next }
   }
 }
 
-fn draw_strokes(edit frame: Frame, layout: Layout, strokes: [Stroke], first: Size) {
-  shown = captions.lay_out(layout, strokes, first, frame.columns, frame.rows)
+fn draw_captions(edit frame: Frame, shown: [Caption], has_more: Bool) {
   for caption in shown {
     keys_style = if caption.stroke.is_awkward() { awkward_style } else { styles.heading }
     name_style = if caption.action is :character(_) { styles.muted } else { styles.special }
@@ -74,7 +84,7 @@ fn draw_strokes(edit frame: Frame, layout: Layout, strokes: [Stroke], first: Siz
     frame.put(caption.left, caption.top + 1, caption.name, name_style)
   }
 
-  if first + shown.size < strokes.size and shown.last() is some(last) {
+  if has_more and shown.last() is some(last) {
     frame.put(frame.columns - 1, last.top, "…", styles.plain)
   }
 }

@@ -1,6 +1,9 @@
+import random
 import system { FakeDisk }
+import ./helpers { stroke_of }
+import ./model
 import ./plain_table { standard }
-import ./test_screen { Screen, down, right, standard_screen }
+import ./test_screen { Screen, down, left, right, standard_screen }
 
 with Fs, Disk, FileInfo, FileControl = FakeDisk.new()
 
@@ -15,7 +18,7 @@ test "a long sequence scrolls, and remembers the switches that are out of sight"
   var screen = Screen(standard(), ["\u{5d0}".repeat(199) + "\u{5ea}"])
   expect screen.press("2").contains("…\nalef")
   expect screen.press(right.repeat(30)).contains("(from stroke 201) awkward\n,\ntav")
-  expect screen.press("\x1b[D").contains("(from stroke 193)")
+  expect screen.press(left).contains("(from stroke 193)")
 }
 
 test "a sequence that an edit has shortened is still in view" {
@@ -37,4 +40,57 @@ test "the list marks each message that can't be typed" {
 test "an empty sample has no sequence" {
   var screen = Screen(standard(), [])
   expect screen.press("2{down}{right}").contains("The sample is empty.")
+}
+
+// The keys that are in view, which are on every other line below the sequence's heading.
+fn keys_in_view(edit screen: Screen) -> List<Text> {
+  rows = screen.frame().runs()
+  rule = rows.find_where(row => row.any(run => run.text.contains("─"))) else panic("there's a rule")
+  is_keys = [styles.heading, awkward_style]
+  runs = rows[rule + 2..].flat_map(row => row.filter(run => is_keys.has(run.style)))
+  runs
+    .flat_map(run => run.text.words().map(word => "{word}"))
+    .filter(word => not word[0] is 'a'..='z')  // These are in the help at the bottom.
+}
+
+test "a typist who follows the keys on the screen types the message" {
+  set_time_limit(120s)
+  var rng = random.new(7), typed_count = 0
+  for _ in 0..150 {
+    layout = model.random_layout(edit rng)
+    texts = [model.random_text(edit rng), model.random_text(edit rng)]
+    var screen = Screen(layout, texts)
+    screen.session.resize((30 + rng.below(30), 60))
+    for index, text in texts {
+      page = screen.press(if index == 0 { "2" } else { down })
+      effort = model.least_effort(layout, text) else continue
+      strokes = keys_in_view(edit screen).map(keys => stroke_of(keys))
+      expect model.play(layout, strokes) == (text, effort) and page.contains("effort {effort} ")
+      if strokes.size > 3 { typed_count += 1 }
+    }
+  }
+
+  expect typed_count > 10
+}
+
+test "scrolling either way skips no stroke, however few fit" {
+  var screen = Screen(standard(), ["The Quick1234567890ABDFG\n"])
+  screen.session.resize(each((30, 10), (20, 14), (12, 24), (80, 9), (80, 24)))
+  expected = "LShift+T H E Space RShift+Q U I C K 1 2 3 4 5 6 7 8 9 0 RShift+A LShift+B LShift+D "
+    + "LShift+F LShift+G Enter"
+  _ = screen.press("2")
+
+  var forward = List<Text>(), backward = List<Text>()
+  for _ in 0..25 {
+    for keys in keys_in_view(edit screen) { forward.push_unique(keys) }
+    _ = screen.press(right)
+  }
+
+  for _ in 0..25 {
+    for keys in keys_in_view(edit screen).reversed() { backward.push_unique(keys) }
+    _ = screen.press(left)
+  }
+
+  expect forward.join(" ") == expected
+  expect backward.reversed().join(" ") == expected
 }

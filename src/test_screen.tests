@@ -8,6 +8,7 @@ import ./plain_table { standard }
 import ./view
 
 pub const down = "\x1b[B"
+pub const left = "\x1b[D"
 pub const right = "\x1b[C"
 
 pub data Screen { state: view.State, session: ui.Session = ui.Session.new((80, 24)) }
