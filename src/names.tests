@@ -42,3 +42,32 @@ test "Hebrew in running text is spelled out in the order that it's typed" {
 
 expect matching("Acu") == ["acute", "dead-acute"]
 expect matching("shi").first_items(3) == ["shin", "Shift", "shin-dot"]
+
+// These are the first two fields of Unicode's own list, for Hebrew and the named Latin accents.
+const unicode_names: Str = embed "golden/unicode_names.txt"
+
+test "each letter, point and accent has its own name from Unicode, and not a neighbor's" {
+  left_out: List<Str> = ["hebrew", "letter", "point", "punctuation", "mark", "ligature"]
+  for line in unicode_names.lines() {
+    (code, some(official)) = line.cut(';') else panic("each line has a name")
+    char = parse_code("U+{code}") else panic("each line has a code")
+    lowered = official.trim_suffix(" OR MAPIQ").lower_ascii()
+    words = lowered.words().filter(word => not left_out.has(word))
+    expect of_char(char) == if words[0] == "combining" { "{words[1]}" } else { words.join("-") }
+    expect spell("a{char}") == "a⟨{of_char(char)}⟩"
+  }
+}
+
+expect "\t\n\u{a0}\u{200c}\u{200d}\u{200e}\u{200f}₪".char_list()
+    .map(char => of_char(char))
+    .join(" ")
+  == "tab enter nbsp zwnj zwj lrm rlm shekel"
+
+test "every accent key's name reads back as that key" {
+  for code in 0..0x600 {
+    if Char.of(u32(code)) is some(char) and Accent.of(char) is some(accent) {
+      name = of_action(:accent(accent))
+      expect name.is_ascii() and parse_action(name) == :accent(accent)
+    }
+  }
+}

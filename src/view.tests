@@ -140,6 +140,33 @@ test "no keys at any size put a Hebrew character on the screen" (
   screen.session.resize((columns, rows))
   for choice in choices {
     text = screen.press(keys[choice % keys.size])
-    expect not text.char_list().any(char => unicode.script(char) is :hebrew)
+    expect not has_hebrew(text)
   }
+}
+
+test "every page gives Hebrew by name" {
+  (keys, expected) = each(
+    ("1", "Q in en: bet"),
+    ("1", "Impossible: tav"),
+    ("\r\u{5d0}\u{5b8}", "alefqamats"),
+    ("2", "dead-dagesh bet"),
+    ("2{down}", "because of: tav"),
+    ("3", "tav 1 2 Q in he is out of reach"),
+    ("4", "Q (bet)"),
+  )
+  layout = layout_of(["Q en bet", "W en dead-dagesh", "Q he tav"])
+  var screen = Screen(layout, ["\u{5d1}\u{5bc}", "\u{5ea}"])
+  text = screen.press(keys)
+  expect text.contains(expected) and not has_hebrew(text)
+}
+
+test "a failed save gives a Hebrew file name by its letters' names" {
+  var screen = Screen { state: State(LayoutFile.open("\u{5d0}\u{5d1}.txt"), []) }
+  Fs.free_bytes = 0
+  text = screen.press("s")
+  expect text.contains("⟨alef bet⟩") and not has_hebrew(text)
+}
+
+fn has_hebrew(text: Str) -> Bool {
+  text.char_list().any(char => unicode.script(char) is :hebrew)
 }
