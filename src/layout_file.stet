@@ -7,7 +7,9 @@ pub type LayoutFile {
   path: Path,
   // What the file held when it was last read or written, or none if it didn't exist.
   last_seen: List<u8>?,
-  // The layout that opening the file again would give.
+  // The tables of the saves that have failed since. One may have failed after it replaced the file.
+  unconfirmed: List<List<u8>> = [],
+  // The layout that was last opened or saved.
   pub readonly layout: Layout,
 }
 
@@ -27,15 +29,29 @@ pub fn LayoutFile.open(path: Path) -> LayoutFile {
 
 pub fn LayoutFile.exists(self) -> Bool { @last_seen is not none }
 
+// Whether opening the file again is sure to give this layout, unless someone else changes it.
+pub fn LayoutFile.holds(self, layout: Layout) -> Bool {
+  layout == @layout and @unconfirmed.is_empty()
+}
+
 pub fn LayoutFile.save(edit self, layout: Layout, replaces_others_work: Bool = false) {
+  claim if succeeds { @holds(layout) } else { @layout == old @layout }
+
   table = plain_table.format(layout).into_bytes()
   io.update(@path, wait: max_wait, held => {
-    is_others_work =
-      held is some(bytes) and bytes != table and not (@last_seen is some(seen) and bytes == seen)
+    is_others_work = held is some(bytes) and bytes != table and not @is_known(bytes)
     if is_others_work and not replaces_others_work { fail ChangedElsewhere {} }
     table
-  })
+  }) catch io.Error(error) {
+    @unconfirmed.push_unique(table)
+    fail error
+  }
 
   @last_seen = table
+  @unconfirmed.clear()
   @layout = layout
+}
+
+fn LayoutFile.is_known(self, bytes: [u8]) -> Bool {
+  (@last_seen is some(seen) and bytes == seen) or @unconfirmed.any(table => bytes == table)
 }

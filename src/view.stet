@@ -33,7 +33,7 @@ pub fn State.new(take file: LayoutFile, messages: [Text]) -> State {
   State { app: App(file.layout, messages), file }
 }
 
-pub fn State.has_unsaved_edits(self) -> Bool { @app.replay.layout != @file.layout }
+pub fn State.has_unsaved_edits(self) -> Bool { not @file.holds(@app.replay.layout) }
 
 fn State.save(edit self, replaces_others_work: Bool = false) {
   @alert = none

@@ -98,6 +98,23 @@ test "a save that fails is reported, keeps the old file, and doesn't quit" {
   expect Fs.files["layout.txt"] == plain_table.format(standard())
 }
 
+test "a save that replaces the file and then fails leaves the layout unsaved, even after an undo" {
+  var screen = standard_screen()
+  _ = screen.press("s")
+  Fs.syncs_before_failure = 1  // The new table is synced, but not its name.
+  expect screen.press("ps").contains("Not saved")
+  expect LayoutFile.open("layout.txt").layout.is_pinned(:q)
+
+  Fs.syncs_before_failure = none
+  _ = screen.press("\x1b")
+  expect screen.press("u").contains("unsaved edits")
+  expect screen.press("q").contains("Save your edits")
+
+  // The failed save isn't taken for someone else's change.
+  _ = screen.press("s")
+  expect screen.session.has_quit() and LayoutFile.open("layout.txt").layout == standard()
+}
+
 test "each thing that's impossible has its reason" {
   layout = layout_of(["Caps en Switch", "F en a", "J he b", "K en+altgr c"])
   var screen = Screen(layout, ["ba", "cdd"])
