@@ -63,3 +63,13 @@ test "edits that Ctrl-C would lose are printed as a table" {
   edited.set_pinned(:q, true)
   expect main() == 130 and Stdout.out.contains(plain_table.format(edited))
 }
+
+test "edits that a signal would lose are printed too, but saved ones aren't" {
+  run_as_written()
+  (keys, is_printed) = each(("p", true), ("ps", false))
+  Stdin.after(1s, keys)
+  Signals.after(3s, :term)
+  _ = main()
+  expect Stdout.out.contains("key     pin") == is_printed
+  expect Fs.files.has("layout.txt") != is_printed
+}

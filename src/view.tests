@@ -2,7 +2,7 @@ import system { FakeDisk }
 import unicode
 import ./helpers { layout_of }
 import ./plain_table { standard }
-import ./test_screen { Screen, down, right, standard_screen }
+import ./test_screen { Screen, down, left, right, standard_screen }
 
 with Fs, Disk, FileInfo, FileControl = FakeDisk.new()
 
@@ -27,6 +27,34 @@ test "the cursor stays in view, and stops at the table's corner" {
   expect screen.highlighted() == "tav"
   _ = screen.press("\x1b[5~\x1b[D".repeat(9))
   expect screen.highlighted() == "x"
+}
+
+test "each movement key takes the cursor its own way" {
+  (keys, cell) = each(
+    ("\x1b[A", "Tab in en:"),
+    (down, "W in en:"),
+    (right, "Q in en+shift:"),
+    (right.repeat(5) + left, "Q in he:"),
+    ("\x1b[5~", "4 in en:"),
+    ("\x1b[6~", "[ in en:"),
+  )
+  var screen = standard_screen()
+  expect screen.press(keys).contains(cell)
+}
+
+test "Delete and Backspace clear the cursor's cell" {
+  var screen = standard_screen()
+  expect screen.press(right + each("\x1b[3~", "\x7f")).contains("\nQ q -- -- -- / Q")
+}
+
+test "a marked cell is underlined until Escape lets it go" {
+  var screen = standard_screen()
+  _ = screen.press("x{down}")
+  expect screen.words_where(style => style.underline) == "1 Layout q"
+  _ = screen.press("\x1b")
+  _ = screen.press("x")
+  expect screen.words_where(style => style.underline) == "1 Layout w"
+  expect screen.state.app.replay.layout == standard()
 }
 
 test "a character on a layer that can't be reached is impossible" {
@@ -126,6 +154,12 @@ test "each thing that's impossible has its reason" {
     d 2 2 no available key types it
     c 1 2 K in en+altgr is out of reach
     """)
+}
+
+test "the Impossible page says that all can be typed just when it can" {
+  (message, is_possible) = each(("ab", true), ("ba", false), ("c", false))
+  var screen = Screen(layout_of(["Caps en Switch", "F en a", "J he b"]), [message])
+  expect screen.press("3").contains("Every message can be typed.") == is_possible
 }
 
 type Choices = List<u8> where it.size <= 60
