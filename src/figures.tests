@@ -53,3 +53,9 @@ test "a missing switch is named beside the figures" {
   var screen = Screen(layout_of(["Caps en Switch", "F en a", "J he b"]), ["ba", "c"])
   expect screen.press("").contains("Impossible: (no switch back to English) c\n")
 }
+
+test "no change is shown if an edit trades one impossible message for another" {
+  var screen = Screen(standard(), ["qq", "ñ"])
+  text = figures_in(screen.press("\rñ\r"))
+  expect text.contains("Impossible: q") and not text.contains("(")
+}

@@ -59,3 +59,8 @@ test "each column is under its own layer's heading" {
   expect lines[1].find_bytes("English") == row.find('0')
   expect lines[1].find_bytes("Hebrew") == row.find('4')
 }
+
+test "a name of up to 20 characters is shown whole" {
+  var screen = Screen(layout_of(["Q en final-pe-with-dagesh"]), [])
+  expect screen.highlighted() == "final-pe-with-dagesh"
+}

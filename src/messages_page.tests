@@ -94,3 +94,16 @@ test "scrolling either way skips no stroke, however few fit" {
   expect forward.join(" ") == expected
   expect backward.reversed().join(" ") == expected
 }
+
+test "a sequence ends in an ellipsis just if there's more of it" {
+  count = each(197..=203)
+  var screen = Screen(standard(), ["f".repeat(count)])
+  expect screen.press("2").contains("F…") == (count > 200)
+  expect keys_in_view(edit screen).size == min(count, 200)
+}
+
+test "the next message's sequence is shown from its start" {
+  var screen = Screen(standard(), ["a".repeat(20), "the quick brown fox jumps"])
+  text = screen.press("2{right}{down}")
+  expect text.contains("2 the quick brown fox jumps\n") and text.contains("awkward\nT H E Space")
+}

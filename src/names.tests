@@ -2,6 +2,7 @@ expect of_char('a') == "a" and of_char('é') == "é" and of_char(' ') == "space"
 expect of_char('\u{5d0}') == "alef" and of_char('\u{5da}') == "final-kaf"
 expect of_char('\u{1f600}') == "U+1F600" and of_char('\x1b') == "U+001B"
 expect of_char('\u{627}') == "U+0627" and of_char('\u{61f}') == "U+061F"
+expect of_char('λ') == "λ" and of_char('ж') == "ж" and of_char('\u{ad}') == "U+00AD"
 expect of_action(:accent('\u{5bc}')) == "dead-dagesh"
 
 test "every Hebrew character has a name in Latin letters" {

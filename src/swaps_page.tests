@@ -10,7 +10,7 @@ test "a suggested swap can be taken, and isn't offered once its key is pinned" {
   expect screen.press("4").contains("English Q (q Q) D (d D) 8")
   expect screen.press("\r").contains("Effort 19 (-8)")
   text = screen.press("u1p4")
-  expect text.contains("T (alef T)") and not text.contains("(q Q)")
+  expect text.contains("Hebrew T (alef T) D (gimel D) 2") and not text.contains("(q Q)")
 }
 
 // Every other key is pinned, which leaves two easy keys and two hard ones.

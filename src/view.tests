@@ -90,6 +90,7 @@ test "an unknown name is refused, and Escape leaves the cell alone" {
   var screen = standard_screen()
   expect screen.press("\rfinal").contains("final-kaf final-mem")
   expect screen.press("\r").contains("That isn't one character")
+  expect screen.press("-n").contains("final-nun")
   expect not screen.press("\x1b").contains("Assign")
     and screen.state.app.replay.layout == standard()
 }
@@ -107,6 +108,19 @@ test "s saves the table, which opens as it was" {
   expect screen.press("s").contains("all saved")
   expect LayoutFile.open("layout.txt").layout == screen.state.app.replay.layout
   expect screen.press("us").contains("all saved")
+}
+
+test "a table that was opened is saved over without a question" {
+  var screen = Screen(layout_of(["Q en a"]), [])
+  expect screen.press("\rb\rs").contains("all saved")
+  expect LayoutFile.open("layout.txt").layout == layout_of(["Q en b"])
+}
+
+test "saving on the way out still asks about someone else's change" {
+  var screen = standard_screen()
+  io.save("layout.txt", "theirs")
+  expect screen.press("pqs").contains("Someone else") and not screen.session.has_quit()
+  expect Fs.files["layout.txt"] == "theirs"
 }
 
 test "quitting with unsaved edits asks first" {
@@ -160,6 +174,11 @@ test "the Impossible page says that all can be typed just when it can" {
   (message, is_possible) = each(("ab", true), ("ba", false), ("c", false))
   var screen = Screen(layout_of(["Caps en Switch", "F en a", "J he b"]), [message])
   expect screen.press("3").contains("Every message can be typed.") == is_possible
+}
+
+test "stranded messages are counted, and the first one's line is given" {
+  var screen = Screen(layout_of(["Caps en Switch", "F en a", "J he b"]), ["a", "ba", "b", "ba"])
+  expect screen.press("3").contains("2 messages need a switch back to English, first on line 2.")
 }
 
 type Choices = List<u8> where it.size <= 60
