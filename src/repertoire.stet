@@ -2,7 +2,7 @@
 part repertoire_proof
 
 import ./board { Held, Key, Stroke }
-import ./layout { Action, Cell, Language, Layer, Layout }
+import ./layout { Accent, Action, Cell, Language, Layer, Layout }
 import ./typing {
   Piece, accented, action_of, after_strokes, can_reach, can_type, leads_to, level_held, level_of,
   types,
@@ -156,6 +156,21 @@ spec fn covers(
   }
 }
 
+// The way is this character's stroke, by itself or after one of the accent keys in `strokes`.
+spec fn Way.is_made_of(
+  self,
+  strokes: Map<Action, Stroke>,
+  char: Char,
+  stroke: Stroke,
+  piece: Piece,
+) -> Bool {
+  if @stroke != stroke { return false }
+  first = @accent else return piece == Piece { char }
+  any accent: Accent {
+    strokes.get(:accent(accent)) == first and piece == accented(accent, char)
+  }
+}
+
 // Adds the character by itself, and after each accent key in `strokes`.
 fn add_ways_to(
   edit ways: Map<Piece, Way>,
@@ -164,12 +179,20 @@ fn add_ways_to(
   stroke: Stroke,
 ) {
   claim covers(ways, strokes, char, stroke)
+  claim every piece, way in ways {
+    (old ways).get(piece) == way or way.is_made_of(strokes, char, stroke, piece)
+  }
+
   claim every piece, way in old ways { offers(ways, piece, way.effort()) }
 
   keep_if_cheaper(edit ways, Piece { char }, Way { stroke })
   for action, first in strokes {
     invariant offers(ways, Piece { char }, stroke.effort())
     invariant every piece, way in old ways { offers(ways, piece, way.effort()) }
+    invariant every piece, way in ways {
+      (old ways).get(piece) == way or way.is_made_of(strokes, char, stroke, piece)
+    }
+
     invariant every done, earlier in strokes {
       if done is :accent(mark) and not _rest.has(done) {
         offers(ways, accented(mark, char), earlier.effort() + stroke.effort())

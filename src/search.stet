@@ -114,14 +114,20 @@ pub fn cheapest_sequence(repertoire: Repertoire, text: [Char]) -> List<Stroke>? 
     invariant efforts[0][0] == plus(effort_of(strokes), efforts[at][Int(language)])
 
     move = try best_move(repertoire, text, efforts, at, language)
+    prove efforts[0][0] == effort_of(strokes) + move.total
+    spec afterward = efforts[at + move.piece.text().size]
     if move.switch is some(switch) {
       strokes.push(switch)
       language = language.other()
     }
 
+    spec effort = effort_of(strokes) + move.way.effort()
+    prove efforts[0][0] == plus(effort, afterward[Int(language)])
+
     proof way_adds_its_piece(repertoire.layout, strokes, move.way, move.piece)
     if move.way.accent is some(accent) { strokes.push(accent) }
     strokes.push(move.way.stroke)
+    prove effort_of(strokes) == effort
     at += if move.piece.mark is none { 1 } else { 2 }
   }
 
