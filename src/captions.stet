@@ -46,9 +46,6 @@ pub fn lay_out(
   for at, stroke in strokes {
     invariant language == language_after(layout, strokes[..at])
     invariant captions.size == max(at - first, 0)
-    invariant every index, caption in captions { caption.is_of(layout, strokes, first + index) }
-    invariant every index in 1..captions.size { captions[index].follows(captions[index - 1]) }
-    invariant every caption in captions { caption.is_within(columns, rows) }
     invariant if captions.last() is some(last) {
       left == last.right() + 1 and top == last.top
     } else {

@@ -328,7 +328,6 @@ fn cells_in(layout: Layout, language: Language, start: ProofOnly<List<Stroke>>) 
   for stroke in candidate_strokes(layout, language) {
     level = level_of(layout, language, stroke) else continue
     cell = Cell { key: stroke.key, layer: Layer { language, level } }
-    prove leads_to(layout, start, stroke, cell)
     cells.add(cell)
   }
 

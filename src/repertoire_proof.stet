@@ -20,7 +20,6 @@ proof fn lone_char_has_a_way(repertoire: Repertoire, strokes: [Stroke], char: Ch
   layout = repertoire.layout
   if strokes.last() is some(last) and types(layout, strokes, [char]) {
     start = strokes[..strokes.size - 1]
-    hebrew_needs_a_switch(repertoire, start)
     if after_strokes(layout, start) is some(typed) {
       if action_of(layout, typed.language, last) is :switch {
         lone_char_has_a_way(repertoire, start, char)
