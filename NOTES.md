@@ -21,6 +21,8 @@
 - Text isn't normalized: a layout that types é doesn't thereby type e followed by a combining acute.
 - A message that can't be typed whole gets no key sequence, and is left out of the totals and swaps.
 - The change in a total is shown only if the edit left the same messages possible.
+- A key sequence scrolls by eight strokes, or by fewer if the screen is so small that one would be
+  skipped.
 - Finger load is a share of presses. A held key counts, and costs, again for each stroke.
 - Before a space, dead grave, acute, circumflex, tilde and diaeresis type `` ` ´ ^ ~ ¨ ``. Any other
   accent key types its bare combining mark.

@@ -14,7 +14,7 @@ for each megabyte of it.
 | Key | What it does |
 |-|-|
 | 1, 2, 3, 4 | Shows the layout, each message's key sequence, what's impossible, or suggested swaps |
-| Arrows, Page Up, Page Down | Move |
+| Arrows, Page Up, Page Down | Move. Left and Right scroll a long key sequence |
 | Enter | Assigns the cell, or takes the suggested swap |
 | Delete, Backspace | Clear the cell |
 | x | Marks a cell, and then exchanges it with another |
@@ -44,14 +44,20 @@ one. Needing one finger twice costs 6 more. That, or a reach of two keys or more
 *awkward*. [src/board.stet](src/board.stet) has each key's finger and reach.
 
 ## What's proved, and what's tested
-These are proved for every layout and message, of the keyboard that src/typing.stet describes:
-- A message's key sequence types exactly that message.
-- No sequence takes less effort, and a message is left without one only if none exists.
-- A character that counts as available can be typed from English, with every Shift, AltGr, switch
-  and accent key that's needed on the way.
-- A suggested swap leaves each pinned key as it was, on every layer.
+These are proved for every layout and sample, of the keyboard that src/typing.stet describes. They
+cover calls that return: overflow and indexes are checked at run time.
 
-The rest is only tested: the effort numbers, what each accent makes of a letter, splitting the sample
-into messages, the totals, which characters and cells get the blame for an impossible message, that
-swaps are found and save what they say, editing, the screen, and saving and loading, including a
-failing disk and two designers who save at once. The search is also compared with a slow model.
+| Proved | Where the proof stops, and tests take over |
+|-|-|
+| The messages are the lines of the sample's file, less a byte-order mark and the CR of each CR LF. Nothing that you do on a page changes them. | Reading the file, and refusing one that isn't UTF-8. |
+| A message's key sequence types exactly that message. No sequence takes less effort, and a message is left without one only if none exists. | Which letter and accent make one character comes from Stet's Unicode library. Tests take the results apart again with that library, and check a few by hand. |
+| The strokes that are laid out for the screen are an unbroken part of the sequence, in reading order and not overlapping, each with what it does at that point. | How keys and characters are spelled, choosing the message, scrolling and drawing. A model typist follows the keys on the screen. |
+| A cell counts as available exactly when some keys lead to it from English, and a character in such a cell can be typed. Every other cell that isn't empty gets the red, struck-out style. | Drawing the table with those styles. |
+| A character that's blamed for an impossible message is in that message, and no keys type it by itself. | That nothing else is to blame, the counts and line numbers, and "needs a switch back". |
+| A stroke's effort and awkwardness follow the rules above. The totals of effort, strokes, awkward strokes, switches and each key's presses are those of the present layout's sequences. | Each key's finger and reach, the fingers' shares, the count of messages, the change since the last edit, and putting each number by its label. |
+| Nothing that's suggested or taken on the Swaps page changes a pinned key, on any layer. There are at most ten suggestions. | That swaps are found at all, their order, that they save what they say, and that Enter takes the selected one. |
+
+The rest is only tested: editing and undo, Hebrew appearing by name, and that a saved layout comes
+back as it was, even with a failing disk or two designers who save at once. The search, the available
+cells, the suggestions and editing are also compared with slow models, and the Hebrew names with
+Unicode's.
