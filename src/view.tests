@@ -123,6 +123,19 @@ test "saving on the way out still asks about someone else's change" {
   expect Fs.files["layout.txt"] == "theirs"
 }
 
+test "a layout that someone else has saved over counts as unsaved once a save is refused" {
+  var screen = standard_screen()
+  _ = screen.press("ps")
+  io.save("layout.txt", "theirs")
+  expect screen.press("s").contains("Someone else")
+  expect screen.press("\x1b").contains("unsaved edits")
+  expect screen.press("q").contains("Save your edits") and not screen.session.has_quit()
+
+  _ = screen.press("s")
+  expect screen.press("r").contains("all saved")
+  expect LayoutFile.open("layout.txt").layout.is_pinned(:q)
+}
+
 test "quitting with unsaved edits asks first" {
   (answer, quits, saves) = each(("s", true, true), ("d", true, false), ("\x1b", false, false))
   var screen = standard_screen()
