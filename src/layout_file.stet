@@ -37,6 +37,9 @@ pub fn LayoutFile.holds(self, layout: Layout) -> Bool {
 pub fn LayoutFile.save(edit self, layout: Layout, replaces_others_work: Bool = false) {
   claim if succeeds { @holds(layout) } else { @layout == old @layout }
 
+  // Whatever stopped the save, no layout is then taken to be safe in the file.
+  claim if fails { every other: Layout { not @holds(other) } }
+
   table = plain_table.format(layout).into_bytes()
   io.update(@path, wait: max_wait, held => {
     is_others_work = held is some(bytes) and bytes != table and not @is_known(bytes)
