@@ -35,5 +35,5 @@
 - A key that a table leaves out is empty and unpinned. A table with a mistake isn't opened.
 - Only `s` saves. Quitting with unsaved edits asks first, as does saving over someone else's change.
   After Ctrl-C or a signal, an unsaved layout is printed.
-- A save that fails leaves the old table or the new one, whole. Since it may be either, the layout
-  counts as unsaved until a save works, even after an undo.
+- A save that fails leaves the old table or the new one, whole. After that, or a save that stopped
+  for someone else's change, the layout counts as unsaved until a save works, even after an undo.

@@ -9,6 +9,8 @@ pub type LayoutFile {
   last_seen: List<u8>?,
   // The tables of the saves that have failed since. One may have failed after it replaced the file.
   unconfirmed: List<List<u8>> = [],
+  // After a save that failed or was refused, the file may hold anything.
+  is_in_doubt: Bool = false,
   // The layout that was last opened or saved.
   pub readonly layout: Layout,
 }
@@ -29,17 +31,18 @@ pub fn LayoutFile.open(path: Path) -> LayoutFile {
 
 pub fn LayoutFile.exists(self) -> Bool { @last_seen is not none }
 
-// Whether opening the file again is sure to give this layout, unless someone else changes it.
-pub fn LayoutFile.holds(self, layout: Layout) -> Bool {
-  layout == @layout and @unconfirmed.is_empty()
-}
+// Whether the file had this layout when it was last looked at. It may have been changed since.
+pub fn LayoutFile.holds(self, layout: Layout) -> Bool { layout == @layout and not @is_in_doubt }
 
 pub fn LayoutFile.save(edit self, layout: Layout, replaces_others_work: Bool = false) {
   claim if succeeds { @holds(layout) } else { @layout == old @layout }
 
   // Whatever stopped the save, no layout is then taken to be safe in the file.
-  claim if fails { every other: Layout { not @holds(other) } }
+  claim if fails {
+    every other: Layout { not @holds(other) }
+  }
 
+  @is_in_doubt = true
   table = plain_table.format(layout).into_bytes()
   io.update(@path, wait: max_wait, held => {
     is_others_work = held is some(bytes) and bytes != table and not @is_known(bytes)
@@ -52,6 +55,7 @@ pub fn LayoutFile.save(edit self, layout: Layout, replaces_others_work: Bool = f
 
   @last_seen = table
   @unconfirmed.clear()
+  @is_in_doubt = false
   @layout = layout
 }
 
