@@ -1,10 +1,11 @@
-// Types into the built program, PROGRAM, on a terminal of its own, and checks what it draws and
-// saves. The sample is over a megabyte.
+// Types into the built program, PROGRAM, on a terminal of its own, and checks what it draws,
+// saves and prints. The sample is over a megabyte.
 import exec
 import io
 import net
 import settings
 import tasks
+import unix
 import extra/tui
 
 // Plays the program's output on `screen`, which is a terminal emulator, until that shows `text`.
@@ -15,7 +16,7 @@ fn wait_for(terminal: net.Conn, edit screen: tui.Pane, text: Str) {
   }
 }
 
-fn main() {
+fn start() -> exec.Child {
   program = settings.program("PROGRAM") else panic("PROGRAM isn't set")
   options = exec.Start {
     input: :terminal,
@@ -25,9 +26,27 @@ fn main() {
     input_permit: exec.any_input(),
   }
 
-  io.save("sample.txt", "\u{5db}\u{5df}, queue.push(café)\n".repeat(50_000))
   :started(child) =
     exec.start("{program} layout.txt sample.txt", options) else panic("it didn't start")
+  child
+}
+
+// Returns the rest of the output. The program can't end while the terminal's buffer is full.
+fn read_to_end(terminal: net.Conn) -> Text {
+  var output = List<u8>()
+  while tasks.limit_waits(120s, () => terminal.next()) is some(more) { output.append(more) }
+  output.utf8_lossy()
+}
+
+fn signal_after(delay: Duration, child: exec.Child, signal: unix.SignalKind) {
+  _ = tasks.sleep(delay)
+  if Exec.signal(child, signal, false) is not :done { panic("it couldn't be signaled") }
+}
+
+fn single_spaced(text: Str) -> Text { text.words().list().join(" ") }
+
+fn edit_and_save() {
+  child = start()
   terminal = Exec.stream(child, :input) else panic("it has no terminal")
   var screen = tui.Pane.new(80, 24, 0)
   wait_for(terminal, edit screen, "Switches 100,000")
@@ -37,10 +56,33 @@ fn main() {
   wait_for(terminal, edit screen, "all saved")
   terminal.add("q".bytes)
 
-  // Read to the end, since it can't end while the terminal's buffer is full.
-  while tasks.limit_waits(10s, () => terminal.next()) is not none {}
+  _ = read_to_end(terminal)
   if not exec.wait_for_end(child) is :exited(0) { panic("it didn't end cleanly") }
 
-  saved = io.read_text("layout.txt").words().list().join(" ")
+  saved = single_spaced(io.read_text("layout.txt"))
   if not saved.contains("Q no alef Q") { panic("the edit wasn't saved") }
+}
+
+// Each p retypes the sample. The pause makes that as slow as a far larger sample would.
+fn stop_while_busy() {
+  child = start()
+  terminal = Exec.stream(child, :input) else panic("it has no terminal")
+  var screen = tui.Pane.new(80, 24, 0)
+  wait_for(terminal, edit screen, "Switches 100,000")
+  terminal.add("\x1b[B\r\u{5d0}\r".bytes)
+  wait_for(terminal, edit screen, "W in en: alef")
+  terminal.add(("\x1b[B" + "p".repeat(8)).bytes)
+  signal_after(200ms, child, :term)
+  signal_after(200ms, child, :stop)
+  signal_after(7s, child, :cont)
+
+  printed = single_spaced(read_to_end(terminal))
+  if not printed.contains("W no alef W") { panic("the unsaved layout wasn't printed") }
+  if not exec.wait_for_end(child) is :killed(15) { panic("it didn't end by the signal") }
+}
+
+fn main() {
+  io.save("sample.txt", "\u{5db}\u{5df}, queue.push(café)\n".repeat(50_000))
+  stop_while_busy()
+  edit_and_save()
 }
