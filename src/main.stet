@@ -53,6 +53,10 @@ fn print_unsaved_edits(state: view.State) {
 }
 
 pub fn main() -> u8 {
+  // No timer kills the program after a signal, since it may yet have an unsaved layout to print.
+  // A resize (:winch) never stops it.
+  claim before Signals.catch(these, _, ms) { these.has(:winch) or ms >= forever.ms() }
+
   options = cli.read<Options>("keyboard") catch e { return cli.report(e) }
   var state = load(options) catch e { return io.report(1, "keyboard: {e}") }
   ending = run_on_screen(edit state) catch e {
