@@ -34,6 +34,7 @@
   present sequences would save, so one that only helps through different sequences isn't found.
 - A key that a table leaves out is empty and unpinned. A table with a mistake isn't opened.
 - Only `s` saves. Quitting with unsaved edits asks first, as does saving over someone else's change.
-  After Ctrl-C or a signal, an unsaved layout is printed.
+  After Ctrl-C or a signal, an unsaved layout is printed. The program first finishes the edits that
+  it has read, however long that takes. A second SIGINT ends it at once, and prints nothing.
 - A save that fails leaves the old table or the new one, whole. After that, or a save that stopped
   for someone else's change, the layout counts as unsaved until a save works, even after an undo.

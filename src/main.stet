@@ -19,8 +19,9 @@ data Options {
 
 Options is cli.Cli { layout as "LAYOUT", sample as "SAMPLE" }
 
-// How long the program has to finish after a signal such as SIGTERM.
-const time_to_stop = 5s
+// How long the program has to finish after a signal such as SIGTERM. It notices one only when it
+// has retyped the sample for each edit that's waiting, and a sample may be of any size.
+const time_to_stop = forever
 
 // Takes over the terminal, runs the view until it ends, and then puts the terminal back.
 fn run_on_screen(edit state: view.State) -> ui.Ending {
