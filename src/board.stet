@@ -128,11 +128,19 @@ spec fn needs_a_finger_twice(keys: [Key]) -> Bool {
   any later in 0..keys.size { keys[..later].any(key => key.finger == keys[later].finger) }
 }
 
+spec fn documented_strain(finger: Finger) -> Int {
+  match finger {
+    :left_little | :right_little => 2
+    :left_ring | :right_ring => 1
+    else => 0
+  }
+}
+
 // These are README.md's rules. The search and its claims both call `effort`, so they can't check
 // it.
 pub proof fn strokes_cost_what_is_documented(stroke: Stroke) {
   claim stroke.effort()
-    == stroke.keys().sum(key => 1 + 2 * key.reach + key.finger.strain)
+    == stroke.keys().sum(key => 1 + 2 * key.reach + documented_strain(key.finger))
       + if needs_a_finger_twice(stroke.keys()) { 6 } else { 0 }
   claim stroke.is_awkward()
     == (needs_a_finger_twice(stroke.keys()) or any key in stroke.keys() { key.reach >= 2 })
