@@ -3,9 +3,22 @@
 ## Open questions
 - **Is the sample one text, or many?** Each line is taken as one message, which starts in English.
   So a run of Hebrew lines counts a switch for each, where a real keyboard would stay in Hebrew.
+  An English line after a Hebrew one counts none, even if the layout has no way back to English.
 - **What is "cheapest", and what is "awkward"?** The spec gives no numbers. Those in README.md are
   a guess for a touch typist on a US keyboard, and weren't measured.
 - **What does a swap move?** All four layers of two keys in one language, so that `a` stays with `A`.
+- **Should every helpful swap be found?** One that helps only by changing which Shift is held isn't.
+  With the sample `PPPP` and just P and A unpinned, none is suggested, though swapping them saves 8
+  of 40. Finding it would mean retyping the sample for each pair of keys.
+- **Should the rest of an impossible message count?** One emoji keeps its whole line out of the
+  totals and swaps. So does an é that's stored as e and a combining acute, unless a key types that
+  mark: `dead-acute` doesn't.
+- **Should quitting look at the file again?** Only a save does. If someone replaces or deletes the
+  file after my last save, the screen still says "all saved", and q doesn't ask.
+- **Where should unsaved edits go if the terminal is closed?** They're printed to that terminal, and
+  so are lost. Keeping them would take a recovery file.
+- **Should a table with keys missing open without a warning?** It does, so that one can be written by
+  hand. But so does a file that was cut short at the end of a line.
 
 ## Rules that must always hold
 1. Every key sequence that I'm shown types its message exactly, character for character.
@@ -23,6 +36,8 @@
 - The change in a total is shown only if the edit left the same messages possible.
 - A key sequence scrolls by eight strokes, or by fewer if the screen is so small that one would be
   skipped.
+- The screen is meant for 80 columns. A narrower one cuts off the swaps' savings, then the fingers'
+  shares, and at last a stroke's keys or name.
 - Finger load is a share of presses. A held key counts, and costs, again for each stroke.
 - Before a space, dead grave, acute, circumflex, tilde and diaeresis type `` ` ´ ^ ~ ¨ ``. Any other
   accent key types its bare combining mark.

@@ -56,6 +56,7 @@ cover calls that return: overflow and indexes are checked at run time.
 | A character that's blamed for an impossible message is in that message, and no keys type it by itself. | That nothing else is to blame, the counts and line numbers, and "needs a switch back". |
 | A stroke's effort and awkwardness follow the rules above. The totals of effort, strokes, awkward strokes, switches and each key's presses are those of the present layout's sequences. | Each key's finger and reach, the fingers' shares, the count of messages, the change since the last edit, and putting each number by its label. |
 | Nothing that's suggested or taken on the Swaps page changes a pinned key, on any layer. There are at most ten suggestions. | That swaps are found at all, their order, that they save what they say, and that Enter takes the selected one. |
+| After a save that fails or is refused, the layout counts as unsaved. After a signal, no time limit cuts the program short. | Asking before you quit, and printing an unsaved layout after Ctrl-C or a signal. |
 
 The rest is only tested: editing and undo, Hebrew appearing by name, and that a saved layout comes
 back as it was, even with a failing disk or two designers who save at once. The search, the available
