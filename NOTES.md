@@ -4,19 +4,6 @@
 - **Is the sample one text, or many?** Each line is taken as one message, which starts in English.
   So a run of Hebrew lines counts a switch for each, where a real keyboard would stay in Hebrew.
   An English line after a Hebrew one counts none, even if the layout has no way back to English.
-- **What is "cheapest", and what is "awkward"?** The spec gives no numbers. Those in README.md are
-  a guess for a touch typist on a US keyboard, and weren't measured.
-- **What does a swap move?** All four layers of two keys in one language, so that `a` stays with `A`.
-- **Should every helpful swap be found?** One that helps only by changing which Shift is held isn't.
-  With the sample `PPPP` and just P and A unpinned, none is suggested, though swapping them saves 8
-  of 40. Finding it would mean retyping the sample for each pair of keys.
-- **Should the rest of an impossible message count?** One emoji keeps its whole line out of the
-  totals and swaps. So does an é that's stored as e and a combining acute, unless a key types that
-  mark: `dead-acute` doesn't.
-- **Should quitting look at the file again?** Only a save does. If someone replaces or deletes the
-  file after my last save, the screen still says "all saved", and q doesn't ask.
-- **Where should unsaved edits go if the terminal is closed?** They're printed to that terminal, and
-  so are lost. Keeping them would take a recovery file.
 - **Should a table with keys missing open without a warning?** It does, so that one can be written by
   hand. But so does a file that was cut short at the end of a line.
 
@@ -31,8 +18,6 @@
 
 ## Other rules
 - A message's line break is typed as `enter`. CR LF is one line break, and a byte-order mark is skipped.
-- Text isn't normalized: a layout that types é doesn't thereby type e followed by a combining acute.
-- A message that can't be typed whole gets no key sequence, and is left out of the totals and swaps.
 - The change in a total is shown only if the edit left the same messages possible.
 - A key sequence scrolls by eight strokes, or by fewer if the screen is so small that one would be
   skipped.
@@ -46,7 +31,7 @@
 - A pin only binds suggestions, so a pinned key can still be edited by hand. The standard layout
   pins Tab, Caps, Enter, Space and the modifiers.
 - Up to ten swaps are suggested, and no two share a key in one language. They're ranked by what the
-  present sequences would save, so one that only helps through different sequences isn't found.
+  present sequences would save.
 - A key that a table leaves out is empty and unpinned. A table with a mistake isn't opened.
 - Only `s` saves. Quitting with unsaved edits asks first, as does saving over someone else's change.
   After Ctrl-C or a signal, an unsaved layout is printed. The program first finishes the edits that

@@ -43,6 +43,15 @@ costs 1, plus 2 for each key that the finger has to reach, plus 1 for a ring fin
 one. Needing one finger twice costs 6 more. That, or a reach of two keys or more, makes the stroke
 *awkward*. [src/board.stet](src/board.stet) has each key's finger and reach.
 
+## Limits
+- The effort numbers are an estimate for a touch typist on a US keyboard, and weren't measured.
+- A swap moves all four layers of two keys in one language, so `a` stays with `A`.
+- A swap that helps only through different sequences, such as with the other Shift, isn't found.
+- An impossible message is left out whole, so one emoji keeps its line out of the totals and swaps.
+- Text isn't normalized, so a layout that types é doesn't thereby type e and a combining acute.
+- Only a save looks at the file again, so until then a change that's made elsewhere goes unnoticed.
+- Closing the terminal loses unsaved edits.
+
 ## What's proved, and what's tested
 These are proved for every layout and sample, of the keyboard that src/typing.stet describes. They
 cover calls that return: overflow and indexes are checked at run time.
