@@ -21,6 +21,11 @@ test "a long sequence scrolls, and remembers the switches that are out of sight"
   expect screen.press(left).contains("(from stroke 193)")
 }
 
+test "the strokes that were scrolled past are counted with commas" {
+  var screen = Screen(standard(), ["f".repeat(1010)])
+  expect screen.press("2" + right.repeat(125)).contains("(from stroke 1,001)")
+}
+
 test "a sequence that an edit has shortened is still in view" {
   var screen = Screen(standard(), ["é".repeat(6)])
   expect screen.press("2{right}1\ré\r2").contains("Q Q Q Q Q Q")

@@ -2,6 +2,7 @@ import system { FakeDisk }
 import unicode
 import ./helpers { layout_of }
 import ./plain_table { standard }
+import ./sample
 import ./test_screen { Screen, down, left, right, standard_screen }
 
 with Fs, Disk, FileInfo, FileControl = FakeDisk.new()
@@ -192,6 +193,18 @@ test "the Impossible page says that all can be typed just when it can" {
 test "stranded messages are counted, and the first one's line is given" {
   var screen = Screen(layout_of(["Caps en Switch", "F en a", "J he b"]), ["a", "ba", "b", "ba"])
   expect screen.press("3").contains("2 messages need a switch back to English, first on line 2.")
+}
+
+test "counts have commas, and line numbers don't" {
+  (keys, expected) = each(
+    ("1", "in 1,500 of 2,700 messages"),
+    ("4", "in 1,500 of 2,700 messages"),
+    ("3", "\n— 1,200 1501 no available key"),
+    ("2\x1b[F", "\n2700 ✗ —"),
+  )
+  messages = sample.split_messages("a\n".repeat(1500) + "—\n".repeat(1200))
+  var screen = Screen(standard(), messages)
+  expect screen.press(keys).contains(expected)
 }
 
 type Choices = List<u8> where it.size <= 60
