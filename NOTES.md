@@ -21,6 +21,7 @@
 - The change in a total is shown only if the edit left the same messages possible.
 - A key sequence scrolls by eight strokes, or by fewer if the screen is so small that one would be
   skipped.
+- A count has commas, as does the stroke that a scrolled sequence starts from. A line number has none.
 - The screen is meant for 80 columns. A narrower one cuts off the swaps' savings, then the fingers'
   shares, and at last a stroke's keys or name.
 - Finger load is a share of presses. A held key counts, and costs, again for each stroke.

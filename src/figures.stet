@@ -28,7 +28,7 @@ fn show_totals(app: App) {
   show_total("Switches", totals.switches, earlier?.switches)
 
   count = app.replay.messages.size
-  typed_count = count - app.replay.impossible_lines.size
+  typed_count = (count - app.replay.impossible_lines.size).with_commas()
   ui.label("in {typed_count} of {count.with_noun("message", "messages")}", style: styles.muted)
 }
 

@@ -28,9 +28,9 @@ fn describe(missing: Missing) -> Text {
     none => "no available key types it"
   }
 
-  columns(names.of_char(missing.char), "{missing.count}", "{missing.first_line}", why)
+  columns(names.of_char(missing.char), missing.count.with_commas(), "{missing.first_line}", why)
 }
 
 fn columns(name: Str, count: Str, line: Str, why: Str) -> Text {
-  "{unicode.pad_end(name, 28)} {count.pad_start(7)} {line.pad_start(7)}  {why}"
+  "{unicode.pad_end(name, 26)} {count.pad_start(9)} {line.pad_start(7)}  {why}"
 }

@@ -49,7 +49,7 @@ fn show_sequence(layout: Layout, strokes: [Stroke], edit first: Size) {
   count = strokes.size.with_noun("stroke", "strokes")
   ui.row(gap: 1, () => {
     ui.label("{count}, effort {effort.with_commas()}", style: styles.heading)
-    if first > 0 { ui.label("(from stroke {first + 1})") }
+    if first > 0 { ui.label("(from stroke {(first + 1).with_commas()})") }
     ui.spacer()
     ui.label("awkward", style: awkward_style)
   })
