@@ -16,6 +16,10 @@ pub data Screen { state: view.State, session: ui.Session = ui.Session.new((80, 2
 // The standard layout starts with no file, as it does for a new designer.
 pub fn Screen.new(layout: Layout, messages: [Text]) -> Screen {
   if layout != standard() { io.save("layout.txt", plain_table.format(layout)) }
+  Screen.open(messages)
+}
+
+pub fn Screen.open(messages: [Text]) -> Screen {
   Screen { state: view.State(LayoutFile.open("layout.txt"), messages) }
 }
 

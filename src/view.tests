@@ -117,6 +117,35 @@ test "a table that was opened is saved over without a question" {
   expect LayoutFile.open("layout.txt").layout == layout_of(["Q en b"])
 }
 
+fn save_first_lines(count: Int) {
+  io.save("layout.txt", plain_table.format(standard()).lines()[..count].join("\n") + "\n")
+}
+
+test "a table that was cut short says so until a save works" {
+  notice = "\n3 keys weren't in the file, first LAlt\n"
+  save_first_lines(53)
+  var screen = Screen.open(["a\n"])
+  expect screen.press("").contains(notice)
+  expect screen.press("\rb\r").contains(notice)
+
+  Fs.free_bytes = 0
+  expect screen.press("s").contains("Not saved")
+  expect screen.press("\x1b").contains(notice)
+
+  Fs.free_bytes = 1_000_000
+  expect not screen.press("s").contains("in the file")
+  screen = Screen.open(["a\n"])
+  expect not screen.press("").contains("in the file")
+}
+
+test "one key that's left out is named, and a new layout leaves none out" {
+  var screen = standard_screen()
+  expect not screen.press("").contains("in the file")
+  save_first_lines(55)
+  screen = Screen.open([])
+  expect screen.press("").contains("\n1 key wasn't in the file: RAlt\n")
+}
+
 test "saving on the way out still asks about someone else's change" {
   var screen = standard_screen()
   io.save("layout.txt", "theirs")
