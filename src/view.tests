@@ -1,3 +1,4 @@
+import random
 import system { FakeDisk }
 import unicode
 import ./helpers { layout_of }
@@ -144,6 +145,28 @@ test "one key that's left out is named, and a new layout leaves none out" {
   save_first_lines(55)
   screen = Screen.open([])
   expect screen.press("").contains("\n1 key wasn't in the file: RAlt\n")
+}
+
+test "whichever lines a table has, in any order, the keys that it lacks are reported" {
+  lines = plain_table.format(standard()).lines().map(line => "{line}\n")
+  var rng = random.new(9)
+  for lost_count in 0..lines.size {
+    var rows = copy lines[1..]
+    rng.shuffle(edit rows)
+    rows.truncate(rows.size - lost_count)
+    io.save("layout.txt", lines[0] + rows.join("\n"))  // A blank line isn't a key's.
+
+    first = lines.first_where(line => line != lines[0] and not rows.has(line))?.cut(' ').0
+    expected: Text = match first {
+      none => ""
+      some(key) if lost_count == 1 => "1 key wasn't in the file: {key}"
+      some(key) => "{lost_count} keys weren't in the file, first {key}"
+    }
+
+    var screen = Screen.open([])
+    notices = screen.press("").lines().filter(line => line.contains("in the file")).join("\n")
+    expect notices == expected
+  }
 }
 
 test "saving on the way out still asks about someone else's change" {
