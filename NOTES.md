@@ -4,8 +4,6 @@
 - **Is the sample one text, or many?** Each line is taken as one message, which starts in English.
   So a run of Hebrew lines counts a switch for each, where a real keyboard would stay in Hebrew.
   An English line after a Hebrew one counts none, even if the layout has no way back to English.
-- **Should a table with keys missing open without a warning?** It does, so that one can be written by
-  hand. But so does a file that was cut short at the end of a line.
 
 ## Rules that must always hold
 1. Every key sequence that I'm shown types its message exactly, character for character.
@@ -33,7 +31,8 @@
   pins Tab, Caps, Enter, Space and the modifiers.
 - Up to ten swaps are suggested, and no two share a key in one language. They're ranked by what the
   present sequences would save.
-- A key that a table leaves out is empty and unpinned. A table with a mistake isn't opened.
+- A key that a table leaves out is empty and unpinned. The Layout page counts such keys, and names the
+  first in the table's usual order, until a save works. A table with a mistake isn't opened.
 - Only `s` saves. Quitting with unsaved edits asks first, as does saving over someone else's change.
   After Ctrl-C or a signal, an unsaved layout is printed. The program first finishes the edits that
   it has read, however long that takes. A second SIGINT ends it at once, and prints nothing.

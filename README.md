@@ -36,6 +36,7 @@ The layout is saved as a plain table, which you can also edit by hand:
 - `dead-` before a combining mark makes an accent key, which modifies the very next press.
   `dead-acute` `e` types é, and `dead-dagesh` `bet` types bet and then dagesh. Before `space` it
   types the accent alone.
+- A table may leave keys out. The Layout page then says so, until a save writes them all.
 
 ## Effort
 Each message starts in English. A *stroke* is one tap, with whatever is held for it. Each of its keys

@@ -1,5 +1,6 @@
 // The file that a layout is kept in.
 import io
+import ./board { Key }
 import ./layout { Layout }
 import ./plain_table
 
@@ -13,6 +14,8 @@ pub type LayoutFile {
   is_in_doubt: Bool = false,
   // The layout that was last opened or saved.
   pub readonly layout: Layout,
+  // The keys that the table left out when it was opened. A save that works writes them all.
+  pub readonly absent_keys: List<Key> = [],
 }
 
 pub type ChangedElsewhere {}
@@ -26,7 +29,8 @@ pub fn LayoutFile.open(path: Path) -> LayoutFile {
     return LayoutFile { path, last_seen: none, layout: plain_table.standard() }
   }
 
-  LayoutFile { path, last_seen: copy text.bytes, layout: plain_table.parse(text) }
+  plain_table.Parsed { layout, absent_keys } = plain_table.parse(text)
+  LayoutFile { path, last_seen: copy text.bytes, layout, absent_keys }
 }
 
 pub fn LayoutFile.exists(self) -> Bool { @last_seen is not none }
@@ -36,6 +40,7 @@ pub fn LayoutFile.holds(self, layout: Layout) -> Bool { layout == @layout and no
 
 pub fn LayoutFile.save(edit self, layout: Layout, replaces_others_work: Bool = false) {
   claim if succeeds { @holds(layout) } else { @layout == old @layout }
+  claim if succeeds { @absent_keys.is_empty() } else { @absent_keys == old @absent_keys }
 
   // Whatever stopped the save, no layout is then taken to be safe in the file.
   claim if fails {
@@ -57,6 +62,7 @@ pub fn LayoutFile.save(edit self, layout: Layout, replaces_others_work: Bool = f
   @unconfirmed.clear()
   @is_in_doubt = false
   @layout = layout
+  @absent_keys.clear()
 }
 
 fn LayoutFile.is_known(self, bytes: [u8]) -> Bool {

@@ -1,6 +1,7 @@
 // The page on which the layout is edited.
 import extra/term_ui as ui
 import ./app { App }
+import ./board { Key }
 import ./figures
 import ./grid
 import ./names
@@ -11,7 +12,8 @@ const page_rows = 10
 // What's been typed so far in the dialog that assigns a cell.
 pub type Draft { text: Text = "", was_refused: Bool = false }
 
-pub fn show(edit app: App, edit draft: Draft?) {
+pub fn show(edit app: App, edit draft: Draft?, absent_keys: [Key]) {
+  show_absent(absent_keys)
   ui.canvas((edit frame) => grid.draw(edit frame, app))
   describe_cursor(app)
   ui.separator()
@@ -25,6 +27,17 @@ pub fn show(edit app: App, edit draft: Draft?) {
   if ui.is_pressed(:char('p'), help: "pin") { app.toggle_pin() }
 
   if edit draft is some(open) and ask_for_action(edit app, edit open) { draft = none }
+}
+
+fn show_absent(keys: [Key]) {
+  first = keys.first() else return
+  notice = if keys.size == 1 {
+    "1 key wasn't in the file: {first.label}"
+  } else {
+    "{keys.size.with_commas()} keys weren't in the file, first {first.label}"
+  }
+
+  ui.label(notice, style: styles.notice)
 }
 
 fn describe_cursor(app: App) {

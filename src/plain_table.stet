@@ -19,13 +19,16 @@ pub Mistake is Shown {
   fn text(self) -> LogLine { "line {@line_number} of the layout: {@problem.message}" }
 }
 
+// `absent_keys` had no line, and are in the table's usual order.
+pub data Parsed { layout: Layout, absent_keys: List<Key> }
+
 const heading: List<Text> = ["key", "pin"] + layers.map(layer => layer.label())
 
 const standard_table: Str = embed "standard.txt"
 
 // US QWERTY and the usual Israeli layout, with a few accents and points under AltGr.
 pub fn standard() -> Layout {
-  parse(standard_table) catch _ { panic("standard.txt is a valid table") }
+  parse(standard_table).layout catch _ { panic("standard.txt is a valid table") }
 }
 
 fn row_of(layout: Layout, key: Key) -> List<Text> {
@@ -51,7 +54,7 @@ fn read_row(edit layout: Layout, words: [Str]) -> Key {
 }
 
 // Keys may come in any order, and one that's left out is empty.
-pub fn parse(text: Str) -> Layout {
+pub fn parse(text: Str) -> Parsed {
   lines = text.trim_prefix("\u{feff}").lines()
   if not (lines.first() is some(first) and first.words().list().join(" ") == heading.join(" ")) {
     fail Mistake { line_number: 1, problem: :wrong_heading }
@@ -69,5 +72,5 @@ pub fn parse(text: Str) -> Layout {
     seen.push(key)
   }
 
-  layout
+  Parsed { layout, absent_keys: Key.all.filter(key => not seen.has(key)) }
 }

@@ -8,7 +8,7 @@ test "a saved layout comes back as it was" (cells: List<(Cell, Action)>, pins: L
   var layout = Layout.blank()
   for (cell, action) in cells { layout.assign(cell.key, cell.layer, action) }
   for key in pins { layout.set_pinned(key, true) }
-  expect parse(format(layout)) == layout
+  expect parse(format(layout)) == Parsed { layout, absent_keys: [] }
 }
 
 test "a table that's written by hand may leave keys out, and use tabs, CR LF and Hebrew itself" {
@@ -16,7 +16,7 @@ test "a table that's written by hand may leave keys out, and use tabs, CR LF and
   expected.assign(:t, Layer { language: :english, level: :shift }, :character('-'))
   expected.assign(:t, Layer { language: :hebrew, level: :base }, :character('\u{5d0}'))
   expected.set_pinned(:t, true)
-  expect parse(heading.join("\t") + "\r\n\r\nT yes -- - -- -- \u{5d0} -- -- --") == expected
+  expect parse(heading.join("\t") + "\r\n\r\nT yes -- - -- -- \u{5d0} -- -- --").layout == expected
 }
 
 test "a mistake is reported with its line" {
@@ -39,4 +39,6 @@ test "a file with no heading isn't a layout" {
   }
 }
 
-test "a byte-order mark is skipped" { expect parse("\u{feff}" + standard_table) == standard() }
+test "a byte-order mark is skipped" {
+  expect parse("\u{feff}" + standard_table).layout == standard()
+}

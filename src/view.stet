@@ -56,7 +56,7 @@ pub fn show(edit state: State) {
   })
 
   match state.page {
-    :layout => layout_page.show(edit state.app, edit state.draft)
+    :layout => layout_page.show(edit state.app, edit state.draft, state.file.absent_keys)
     :messages => messages_page.show(state.app.replay, edit state.position)
     :impossible => impossible_page.show(state.app.replay)
     :swaps => swaps_page.show(edit state.app, edit state.selected_swap)
