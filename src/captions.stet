@@ -1,14 +1,15 @@
 // Lays out a key sequence for the screen. Each stroke's keys go above what they do.
 import ./board { Stroke }
-import ./layout { Action, Language, Layout }
+import ./layout { Action, Layout }
 import ./names
-import ./typing { action_of, language_after }
+import ./typing { Sequence, action_of, language_after }
 
 pub data Caption { stroke: Stroke, action: Action, keys: Text, name: Text, left: Int, top: Int }
 
-spec fn Caption.is_of(self, layout: Layout, strokes: [Stroke], at: Int) -> Bool {
-  strokes.get(at) == @stroke
-    and @action == action_of(layout, language_after(layout, strokes[..at]), @stroke)
+spec fn Caption.is_of(self, layout: Layout, sequence: Sequence, at: Int) -> Bool {
+  sequence.strokes.get(at) == @stroke
+    and @action
+      == action_of(layout, language_after(layout, sequence.start, sequence.strokes[..at]), @stroke)
     and @keys == @stroke.label()
     and @name == names.of_action(@action)
 }
@@ -27,24 +28,25 @@ spec fn Caption.is_within(self, columns: Int, rows: Int) -> Bool {
 // Gives as many strokes as fit, starting at `first`.
 pub fn lay_out(
   layout: Layout,
-  strokes: [Stroke],
+  sequence: Sequence,
   first: Size,
   columns: Size,
   rows: Size,
 ) -> List<Caption> {
-  require first <= strokes.size
+  require first <= sequence.strokes.size
 
   // No stroke is skipped, repeated or changed, and each is named in the language that it's made in.
-  claim first + result.size <= strokes.size and (result.size > 0 or first == strokes.size)
-  claim every index, caption in result { caption.is_of(layout, strokes, first + index) }
+  claim first + result.size <= sequence.strokes.size
+  claim result.size > 0 or first == sequence.strokes.size
+  claim every index, caption in result { caption.is_of(layout, sequence, first + index) }
 
   // They read in order, and none hides another or runs off the screen for want of wrapping.
   claim every index in 1..result.size { result[index].follows(result[index - 1]) }
   claim every caption in result { caption.is_within(columns, rows) }
 
-  var captions = List<Caption>(), language = Language.english, left = 0, top = 0
-  for at, stroke in strokes {
-    invariant language == language_after(layout, strokes[..at])
+  var captions = List<Caption>(), language = sequence.start, left = 0, top = 0
+  for at, stroke in sequence.strokes {
+    invariant language == language_after(layout, sequence.start, sequence.strokes[..at])
     invariant captions.size == max(at - first, 0)
     invariant if captions.last() is some(last) {
       left == last.right() + 1 and top == last.top

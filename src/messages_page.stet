@@ -1,12 +1,12 @@
 // The page that lists the sample's messages, and shows the key sequence for one of them.
 import extra/term_ui as ui
 import extra/tui { Frame, Style }
-import ./board { Stroke }
 import ./captions { Caption, lay_out }
 import ./layout { Layout }
 import ./names
 import ./replay { Message, Replay }
 import ./styles
+import ./typing { Sequence }
 
 // A message may be far too long to spell out for every frame.
 const preview_bytes = 1000
@@ -26,7 +26,7 @@ pub fn show(replay: Replay, edit position: Position) {
   ui.column(height: :fill, () => {
     message = replay.messages.get(selected) else return ui.text("The sample is empty.")
     match message.outcome {
-      :typed(strokes) => show_sequence(replay.layout, strokes, edit position.first_stroke)
+      :typed(sequence) => show_sequence(replay.layout, sequence, edit position.first_stroke)
       :lacks(chars) => {
         lacking = Set.of(chars).map(char => names.of_char(char)).join(" ")
         ui.text("No key sequence types this message, because of: {lacking}", style: styles.bad)
@@ -42,37 +42,40 @@ fn show_preview(line_number: Int, message: Message) {
   ui.label("{line_number}".pad_start(3) + " {mark} {text}", style: style)
 }
 
-fn show_sequence(layout: Layout, strokes: [Stroke], edit first: Size) {
+fn show_sequence(layout: Layout, sequence: Sequence, edit first: Size) {
+  strokes = sequence.strokes
   if first >= strokes.size { first = 0 }  // An edit has shortened the sequence.
 
   effort = strokes.sum(stroke => stroke.effort())
   count = strokes.size.with_noun("stroke", "strokes")
+  heading = "{count}, effort {effort.with_commas()}, starts in {sequence.start.label}"
   ui.row(gap: 1, () => {
-    ui.label("{count}, effort {effort.with_commas()}", style: styles.heading)
+    ui.label(heading, style: styles.heading)
     if first > 0 { ui.label("(from stroke {(first + 1).with_commas()})") }
     ui.spacer()
     ui.label("awkward", style: awkward_style)
   })
 
-  ui.with_size((columns, rows) => show_strokes(layout, strokes, edit first, columns, rows))
+  ui.with_size((columns, rows) => show_strokes(layout, sequence, edit first, columns, rows))
 }
 
 // A small screen scrolls by fewer strokes, so that none is passed over unseen.
-fn show_strokes(layout: Layout, strokes: [Stroke], edit first: Size, columns: Size, rows: Size) {
-  shown = lay_out(layout, strokes, first, columns, rows)
-  has_more = first + shown.size < strokes.size
+fn show_strokes(layout: Layout, sequence: Sequence, edit first: Size, columns: Size, rows: Size) {
+  count = sequence.strokes.size
+  shown = lay_out(layout, sequence, first, columns, rows)
+  has_more = first + shown.size < count
   ui.canvas((edit frame) => draw_captions(edit frame, shown, has_more))
 
   if first > 0 and ui.is_pressed(:left, help: "earlier strokes") {
     var start: Size = max(first - strokes_per_scroll, 0)
-    while start + lay_out(layout, strokes, start, columns, rows).size < first { start += 1 }
+    while start + lay_out(layout, sequence, start, columns, rows).size < first { start += 1 }
     first = start
   }
 
   // The help for Right stays at the end. If it went, Left might count on a row that it then lost.
   next = first + min(strokes_per_scroll, shown.size)
-  if (first > 0 or next < strokes.size) and ui.is_pressed(:right, help: "later strokes") {
-    if next < strokes.size { first = next }
+  if (first > 0 or next < count) and ui.is_pressed(:right, help: "later strokes") {
+    if next < count { first = next }
   }
 }
 

@@ -11,7 +11,7 @@ test "a message's keys are shown above what they type" {
   var screen = standard_screen()
   expect screen.press("2").contains("qq ⟨alef⟩")
   expect screen.press("").contains("Q Q Space Caps T Enter\nq q space Switch alef enter")
-  expect screen.press(down).contains("1 stroke, effort 1 awkward\nF\nf")
+  expect screen.press(down).contains("1 stroke, effort 1, starts in English awkward\nF\nf")
 }
 
 test "a long sequence scrolls, and remembers the switches that are out of sight" {
@@ -70,7 +70,7 @@ test "a typist who follows the keys on the screen types the message" {
       page = screen.press(if index == 0 { "2" } else { down })
       effort = model.least_effort(layout, text) else continue
       strokes = keys_in_view(edit screen).map(keys => stroke_of(keys))
-      expect model.play(layout, strokes) == (text, effort) and page.contains("effort {effort} ")
+      expect model.play(layout, strokes) == (text, effort) and page.contains("effort {effort},")
       if strokes.size > 3 { typed_count += 1 }
     }
   }

@@ -263,13 +263,14 @@ pub fn Repertoire.is_available(self, piece: Piece) -> Bool {
 
   // A character that can be typed at all is available, and so is what an accent key makes of one.
   claim every strokes: [Stroke] {
-    if piece.mark is none and types(@layout, strokes, [piece.char]) { result }
+    if piece.mark is none and types(@layout, :english, strokes, [piece.char]) { result }
   } by {
     lone_char_has_a_way(self, strokes, piece.char)
   }
 
   claim every start: [Stroke], way: Way {
-    if after_strokes(@layout, start) is some(typed) and way.gives(@layout, typed.language, piece) {
+    if after_strokes(@layout, :english, start) is some(typed)
+        and way.gives(@layout, typed.language, piece) {
       result
     }
   } by {
@@ -288,11 +289,11 @@ pub fn Repertoire.is_available(self, piece: Piece) -> Bool {
 }
 
 pub proof fn way_adds_its_piece(layout: Layout, strokes: [Stroke], way: Way, piece: Piece) {
-  require after_strokes(layout, strokes) is some(before)
+  require after_strokes(layout, :english, strokes) is some(before)
     and before.accent is none
     and way.gives(layout, before.language, piece)
-  claim after_strokes(layout, strokes) is some(before)
-    and after_strokes(layout, strokes + way.strokes())
+  claim after_strokes(layout, :english, strokes) is some(before)
+    and after_strokes(layout, :english, strokes + way.strokes())
       == typing.Typed { ..before, text: before.text + piece.text() }
 }
 
@@ -315,7 +316,8 @@ pub fn Repertoire.reachable_cells(self) -> Set<Cell> {
 
 // `start` is the switch to that language, if it needs one.
 fn cells_in(layout: Layout, language: Language, start: ProofOnly<List<Stroke>>) -> Set<Cell> {
-  proved require after_strokes(layout, start) is some(typed) and typed.language == language
+  proved require after_strokes(layout, :english, start) is some(typed)
+    and typed.language == language
   proved require start.size <= 1
   claim every cell in result { can_reach(layout, cell) }
   claim every stroke: Stroke {

@@ -2,7 +2,8 @@
 part of repertoire
 
 proof fn hebrew_needs_a_switch(repertoire: Repertoire, strokes: [Stroke]) {
-  claim if after_strokes(repertoire.layout, strokes) is some(typed) and typed.language is :hebrew {
+  claim if after_strokes(repertoire.layout, :english, strokes) is some(typed)
+      and typed.language is :hebrew {
     repertoire.english.switch is not none
   }
 
@@ -12,15 +13,15 @@ proof fn hebrew_needs_a_switch(repertoire: Repertoire, strokes: [Stroke]) {
 }
 
 proof fn lone_char_has_a_way(repertoire: Repertoire, strokes: [Stroke], char: Char) {
-  claim if types(repertoire.layout, strokes, [char]) {
+  claim if types(repertoire.layout, :english, strokes, [char]) {
     repertoire.english.ways.has(Piece { char })
       or (repertoire.english.switch is not none and repertoire.hebrew.ways.has(Piece { char }))
   }
 
   layout = repertoire.layout
-  if strokes.last() is some(last) and types(layout, strokes, [char]) {
+  if strokes.last() is some(last) and types(layout, :english, strokes, [char]) {
     start = strokes[..strokes.size - 1]
-    if after_strokes(layout, start) is some(typed) {
+    if after_strokes(layout, :english, start) is some(typed) {
       if action_of(layout, typed.language, last) is :switch {
         lone_char_has_a_way(repertoire, start, char)
       } else {
@@ -42,9 +43,9 @@ pub proof fn reached_char_can_be_typed(repertoire: Repertoire, cell: Cell, char:
   } by {
     hebrew_needs_a_switch(repertoire, start)
     if cell.layer.language is :english {
-      prove types(layout, [stroke], [char])
+      prove types(layout, :english, [stroke], [char])
     } else if repertoire.english.switch is some(switch) {
-      prove types(layout, [switch, stroke], [char])
+      prove types(layout, :english, [switch, stroke], [char])
     }
   }
 }

@@ -5,10 +5,10 @@ import ./board { Finger, Key, Stroke }
 import ./layout { Cell, Language, Layout, layers }
 import ./repertoire { Repertoire }
 import ./search { cheapest_sequence, effort_of }
-import ./typing { Piece, action_of, can_reach, can_type, language_after, types }
+import ./typing { Piece, Sequence, action_of, can_reach, can_type, language_after, types }
 
 pub type Outcome =
-  | typed(List<Stroke>)
+  | typed(Sequence)
   | lacks(List<Char>)  // Has an item for each time that such a character occurs.
   | stranded           // Every character is available, but there's no way back to English.
 
@@ -52,15 +52,15 @@ pub type Replay {
   }
 
 spec fn Message.is_exact(self, layout: Layout) -> Bool {
-  :typed(strokes) = @outcome else return true
-  types(layout, strokes, @text.char_list())
+  :typed(sequence) = @outcome else return true
+  sequence.start is :english and types(layout, sequence.start, sequence.strokes, @text.char_list())
 }
 
 // If any sequence types the message, the outcome is one that takes no more effort.
 spec fn Message.is_unbeaten(self, layout: Layout) -> Bool {
   every other: [Stroke] {
-    if types(layout, other, @text.char_list()) {
-      @outcome is :typed(strokes) and effort_of(strokes) <= effort_of(other)
+    if types(layout, :english, other, @text.char_list()) {
+      @outcome is :typed(sequence) and effort_of(sequence.strokes) <= effort_of(other)
     }
   }
 }
@@ -103,7 +103,7 @@ fn retype(repertoire: Repertoire, text: Str) -> Message {
 
   chars = text.char_list()
   if cheapest_sequence(repertoire, chars) is some(strokes) {
-    return Message { text, outcome: :typed(strokes) }
+    return Message { text, outcome: :typed(Sequence { start: :english, strokes }) }
   }
 
   lacking = unavailable_chars(repertoire, chars)
@@ -134,14 +134,14 @@ fn count_usage(layout: Layout, messages: [Message]) -> Usage {
       figure.of_usage(layout, usage.entry_list()) == figure.of_messages(layout, messages[..index])
     }
 
-    :typed(strokes) = message.outcome else continue
-    var language = Language.english
+    :typed(Sequence { start, strokes }) = message.outcome else continue
+    var language = start
     for at, stroke in strokes {
-      invariant language == language_after(layout, strokes[..at])
+      invariant language == language_after(layout, start, strokes[..at])
       invariant every figure: Figure {
         figure.of_usage(layout, usage.entry_list())
           == figure.of_messages(layout, messages[..index])
-            + figure.of_sequence(layout, strokes[..at])
+            + figure.of_sequence(layout, start, strokes[..at])
       }
 
       count_stroke(edit usage, language, stroke)

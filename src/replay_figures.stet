@@ -13,14 +13,15 @@ spec fn Figure.of_stroke(self, layout: Layout, language: Language, stroke: Strok
   }
 }
 
-spec fn Figure.of_sequence(self, layout: Layout, strokes: [Stroke]) -> Int {
+spec fn Figure.of_sequence(self, layout: Layout, from: Language, strokes: [Stroke]) -> Int {
   last = strokes.last() else return 0
   start = strokes[..strokes.size - 1]
-  @of_sequence(layout, start) + @of_stroke(layout, language_after(layout, start), last)
+  @of_sequence(layout, from, start) + @of_stroke(layout, language_after(layout, from, start), last)
 }
 
 spec fn Figure.of_message(self, layout: Layout, message: Message) -> Int {
-  if message.outcome is :typed(strokes) { @of_sequence(layout, strokes) } else { 0 }
+  :typed(sequence) = message.outcome else return 0
+  @of_sequence(layout, sequence.start, sequence.strokes)
 }
 
 spec fn Figure.of_messages(self, layout: Layout, messages: [Message]) -> Int {

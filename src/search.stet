@@ -93,16 +93,16 @@ fn least_efforts(repertoire: Repertoire, text: [Char]) -> List<Efforts> {
 
 // Starts in English, and may end in either language. Returns none if the text can't be typed.
 pub fn cheapest_sequence(repertoire: Repertoire, text: [Char]) -> List<Stroke>? {
-  claim if result is some(found) { types(repertoire.layout, found, text) }
+  claim if result is some(found) { types(repertoire.layout, :english, found, text) }
   claim every other: [Stroke] {
-    if types(repertoire.layout, other, text) {
+    if types(repertoire.layout, :english, other, text) {
       result is some(found) and effort_of(found) <= effort_of(other)
     }
   }
 
   efforts = least_efforts(repertoire, text)
   prove every other: [Stroke] {
-    if types(repertoire.layout, other, text) { at_most(efforts[0][0], effort_of(other)) }
+    if types(repertoire.layout, :english, other, text) { at_most(efforts[0][0], effort_of(other)) }
   } by {
     no_start_is_cheaper(repertoire, text, efforts, other)
   }
@@ -110,7 +110,8 @@ pub fn cheapest_sequence(repertoire: Repertoire, text: [Char]) -> List<Stroke>? 
   var strokes = List<Stroke>(), language = Language.english, at: Size = 0
   while at < text.size {
     invariant at <= text.size
-    invariant after_strokes(repertoire.layout, strokes) == Typed { language, text: text[..at] }
+    invariant after_strokes(repertoire.layout, :english, strokes)
+      == Typed { language, text: text[..at] }
     invariant efforts[0][0] == plus(effort_of(strokes), efforts[at][Int(language)])
 
     move = try best_move(repertoire, text, efforts, at, language)

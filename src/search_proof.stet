@@ -50,7 +50,7 @@ spec fn are_settled(repertoire: Repertoire, text: [Char], efforts: [Efforts]) ->
 // The effort of these strokes, and of finishing the text after them. It's none unless they type the
 // start of the text, and leave no accent waiting.
 spec fn effort_through(layout: Layout, text: [Char], efforts: [Efforts], start: [Stroke]) -> Int? {
-  typed = try after_strokes(layout, start)
+  typed = try after_strokes(layout, :english, start)
   at = typed.text.size
   if not (typed.accent is none and at <= text.size and typed.text == text[..at]) { return none }
   plus(effort_of(start), efforts[at][Int(typed.language)])
@@ -69,7 +69,7 @@ proof fn no_start_is_cheaper(
   if start.last() is some(last) and effort_through(layout, text, efforts, start) is not none {
     before = start[..start.size - 1]
     prove start == before + [last]
-    if after_strokes(layout, before) is some(typed) {
+    if after_strokes(layout, :english, before) is some(typed) {
       if typed.accent is none {
         no_start_is_cheaper(repertoire, text, efforts, before)
         if action_of(layout, typed.language, last) is :character(char) {

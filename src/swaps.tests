@@ -43,9 +43,9 @@ test "a suggestion saves what it promised, loses no message and leaves pinned ke
 fn plain_saving(replay: Replay, swap: Swap) -> Int {
   var saving = 0
   for message in replay.messages {
-    :typed(strokes) = message.outcome else continue
-    var is_affected = swap.language is :english
-    for stroke in strokes {
+    :typed(sequence) = message.outcome else continue
+    var is_affected = swap.language == sequence.start
+    for stroke in sequence.strokes {
       if is_affected { saving += stroke.effort() - followed(swap, stroke).effort() }
       if stroke.key is :caps { is_affected = not is_affected }
     }

@@ -124,32 +124,38 @@ pub spec fn after_stroke(layout: Layout, before: Typed, stroke: Stroke) -> Typed
   }
 }
 
-pub spec fn after_strokes(layout: Layout, strokes: [Stroke]) -> Typed? {
-  last = strokes.last() else return Typed { language: :english, text: [] }
-  after_stroke(layout, try after_strokes(layout, strokes[..strokes.size - 1]), last)
+// The keyboard starts in the language `from`.
+pub spec fn after_strokes(layout: Layout, from: Language, strokes: [Stroke]) -> Typed? {
+  last = strokes.last() else return Typed { language: from, text: [] }
+  after_stroke(layout, try after_strokes(layout, from, strokes[..strokes.size - 1]), last)
 }
 
 // The language that the keyboard is in, even after a stroke that did nothing.
-pub spec fn language_after(layout: Layout, strokes: [Stroke]) -> Language {
-  claim if after_strokes(layout, strokes) is some(typed) { result == typed.language }
+pub spec fn language_after(layout: Layout, from: Language, strokes: [Stroke]) -> Language {
+  claim if after_strokes(layout, from, strokes) is some(typed) { result == typed.language }
 
-  last = strokes.last() else return :english
-  before = language_after(layout, strokes[..strokes.size - 1])
+  last = strokes.last() else return from
+  before = language_after(layout, from, strokes[..strokes.size - 1])
   if action_of(layout, before, last) is :switch { before.other() } else { before }
 }
 
-// Starting in English, every stroke can be made, and together they type exactly this text.
-pub spec fn types(layout: Layout, strokes: [Stroke], text: [Char]) -> Bool {
-  after_strokes(layout, strokes) is some(typed) and typed.accent is none and typed.text == text
+// Every stroke can be made, and together they type exactly this text, and leave no accent waiting.
+pub spec fn types(layout: Layout, from: Language, strokes: [Stroke], text: [Char]) -> Bool {
+  after_strokes(layout, from, strokes) is some(typed)
+    and typed.accent is none
+    and typed.text == text
 }
 
+// One message's strokes, and the language that the keyboard is in before the first of them.
+pub data Sequence { start: Language, strokes: List<Stroke> }
+
 pub spec fn can_type(layout: Layout, text: [Char]) -> Bool {
-  any strokes: [Stroke] { types(layout, strokes, text) }
+  any strokes: [Stroke] { types(layout, :english, strokes, text) }
 }
 
 // After `start`, the stroke holds the keys for the cell's layer, and taps the cell's key.
 pub spec fn leads_to(layout: Layout, start: [Stroke], stroke: Stroke, cell: Cell) -> Bool {
-  after_strokes(layout, start) is some(typed)
+  after_strokes(layout, :english, start) is some(typed)
     and typed.language == cell.layer.language
     and holds_keys_for(layout, cell.layer, stroke)
     and stroke.key == cell.key
