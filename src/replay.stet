@@ -4,7 +4,7 @@ part replay_figures
 import ./board { Finger, Key, Stroke }
 import ./layout { Cell, Language, Layout, layers }
 import ./repertoire { Repertoire }
-import ./search { cheapest_sequence, effort_of }
+import ./search { cheaper_language, cheapest_sequence, effort_of, efforts_after, first_efforts }
 import ./typing { Piece, Sequence, action_of, can_reach, can_type, language_after, types }
 
 pub type Outcome =
@@ -102,8 +102,11 @@ fn retype(repertoire: Repertoire, text: Str) -> Message {
   claim result.blames_fairly(repertoire.layout)
 
   chars = text.char_list()
-  if cheapest_sequence(repertoire, chars) is some(strokes) {
-    return Message { text, outcome: :typed(Sequence { start: :english, strokes }) }
+  if cheaper_language(efforts_after(repertoire, first_efforts, chars)) is some(end) {
+    return Message {
+      text,
+      outcome: :typed(cheapest_sequence(repertoire, first_efforts, chars, end)),
+    }
   }
 
   lacking = unavailable_chars(repertoire, chars)

@@ -1,33 +1,31 @@
 // Finds the cheapest key sequence for a text. The easiest way to type one character may leave the
-// keyboard in the wrong language for the next, so the search works back from the end of the text.
+// keyboard in the wrong language for the next, so the search keeps an effort for each language.
 part search_proof
 
 import ./board { Stroke }
-import ./layout { Language, Layout }
-import ./repertoire { Repertoire, Way, way_adds_its_piece }
-import ./typing { Piece, Typed, accented, action_of, after_strokes, types }
+import ./layout { Language }
+import ./repertoire { Repertoire, Way }
+import ./typing { Piece, Sequence, language_after, types }
 
-// For each language, the least effort that finishes the text from one position, if any does.
-type Efforts = [Int?; 2]
+// For each language, the least effort that types everything up to some point, and types the last
+// of it in that language. It's none if nothing does.
+pub type Efforts = [Int?; 2]
 
-// Types one piece, after a switch if there is one. `total` also covers the rest of the text.
+// Before anything is typed, the keyboard is in English.
+pub const first_efforts: Efforts = [0, none]
+
+// Returns the language that takes less effort, or none if neither can be reached.
+pub fn cheaper_language(efforts: Efforts) -> Language? {
+  match efforts {
+    [none, none] => none
+    [some(english), some(hebrew)] if hebrew < english => :hebrew
+    [some(_), _] => :english
+    [none, some(_)] => :hebrew
+  }
+}
+
+// Types one piece, after a switch if there is one. `total` also covers all that came before.
 data Move { switch: Stroke?, way: Way, piece: Piece, total: Int }
-
-spec fn is_at(piece: Piece, text: [Char], at: Int) -> Bool {
-  text.get(at) == piece.char and (piece.mark is none or text.get(at + 1) == piece.mark)
-}
-
-spec fn Move.works(self, layout: Layout, language: Language, text: [Char], at: Int) -> Bool {
-  if not is_at(@piece, text, at) { return false }
-  switch = @switch else return @way.gives(layout, language, @piece)
-  action_of(layout, language, switch) is :switch and @way.gives(layout, language.other(), @piece)
-}
-
-spec fn Move.adds_up(self, efforts: [Efforts], at: Int, language: Language) -> Bool {
-  afterward = efforts[at + @piece.text().size]
-  switch = @switch else return @total == plus(@way.effort(), afterward[Int(language)])
-  @total == plus(switch.effort() + @way.effort(), afterward[Int(language.other())])
-}
 
 // A tie goes to the first.
 fn cheaper(first: Move?, second: Move?) -> Move? {
@@ -36,24 +34,19 @@ fn cheaper(first: Move?, second: Move?) -> Move? {
   if a.total <= b.total { a } else { b }
 }
 
-fn move_for(repertoire: Repertoire, language: Language, piece: Piece, afterward: Efforts) -> Move? {
+// A switch here wins a tie with an earlier one, so that it comes just before what needs it.
+fn move_for(repertoire: Repertoire, before: Efforts, piece: Piece, language: Language) -> Move? {
   way = try repertoire.way_to(language, piece)
-  Move { switch: none, way, piece, total: way.effort() + try afterward[Int(language)] }
+  staying = before[Int(language)].map(effort => {
+    Move { switch: none, way, piece, total: effort + way.effort() }
+  })
+
+  effort = before[Int(language.other())] else return staying
+  switch = repertoire.switch_from(language.other()) else return staying
+  cheaper(Move { switch, way, piece, total: effort + switch.effort() + way.effort() }, staying)
 }
 
-fn best_without_switch(
-  repertoire: Repertoire,
-  text: [Char],
-  efforts: [Efforts],
-  at: Size,
-  language: Language,
-) -> Move? {
-  alone = move_for(repertoire, language, Piece { char: text[at] }, efforts[at + 1])
-  mark = text.get(at + 1) else return alone
-  cheaper(alone, move_for(repertoire, language, Piece { char: text[at], mark }, efforts[at + 2]))
-}
-
-// `efforts` has to be filled in for the positions after `at`.
+// The best move that ends `text[..at]` in this language. `efforts` has to be filled in before `at`.
 fn best_move(
   repertoire: Repertoire,
   text: [Char],
@@ -61,27 +54,16 @@ fn best_move(
   at: Size,
   language: Language,
 ) -> Move? {
-  claim if result is some(move) { move.works(repertoire.layout, language, text, at) }
-  claim result?.total == least_from(repertoire, text, efforts, at, language)
-  claim if result is some(move) { move.adds_up(efforts, at, language) }
-
-  staying = best_without_switch(repertoire, text, efforts, at, language)
-  switch = repertoire.switch_from(language) else return staying
-  leaving = best_without_switch(repertoire, text, efforts, at, language.other()) else return staying
-  cheaper(staying, Move { ..leaving, switch, total: switch.effort() + leaving.total })
+  alone = move_for(repertoire, efforts[at - 1], Piece { char: text[at - 1] }, language)
+  if at == 1 { return alone }
+  marked = Piece { char: text[at - 2], mark: text[at - 1] }
+  cheaper(alone, move_for(repertoire, efforts[at - 2], marked, language))
 }
 
-fn least_efforts(repertoire: Repertoire, text: [Char]) -> List<Efforts> {
-  claim are_settled(repertoire, text, result)
-
-  finished: Efforts = [0, 0]
-  var efforts = List.filled(text.size + 1, finished)
-  for at in reverse 0..text.size {
-    invariant every later in at..text.size {
-      efforts[later][0] == least_from(repertoire, text, efforts, later, :english)
-        and efforts[later][1] == least_from(repertoire, text, efforts, later, :hebrew)
-    }
-
+// Has an item for each position in the text, including its end.
+fn least_efforts(repertoire: Repertoire, before: Efforts, text: [Char]) -> List<Efforts> {
+  var efforts = List.filled(text.size + 1, before)
+  for at in 1..text.size + 1 {
     efforts[at] = [
       best_move(repertoire, text, efforts, at, :english)?.total,
       best_move(repertoire, text, efforts, at, :hebrew)?.total,
@@ -91,46 +73,45 @@ fn least_efforts(repertoire: Repertoire, text: [Char]) -> List<Efforts> {
   efforts
 }
 
-// Starts in English, and may end in either language. Returns none if the text can't be typed.
-pub fn cheapest_sequence(repertoire: Repertoire, text: [Char]) -> List<Stroke>? {
-  claim if result is some(found) { types(repertoire.layout, :english, found, text) }
-  claim every other: [Stroke] {
-    if types(repertoire.layout, :english, other, text) {
-      result is some(found) and effort_of(found) <= effort_of(other)
+pub fn efforts_after(repertoire: Repertoire, before: Efforts, text: [Char]) -> Efforts {
+  claim every from: Language, strokes: [Stroke] {
+    if types(repertoire.layout, from, strokes, text) {
+      at_most(
+        least_ready(repertoire, result, language_after(repertoire.layout, from, strokes)),
+        plus(least_ready(repertoire, before, from), effort_of(strokes)),
+      )
     }
   }
 
-  efforts = least_efforts(repertoire, text)
-  prove every other: [Stroke] {
-    if types(repertoire.layout, :english, other, text) { at_most(efforts[0][0], effort_of(other)) }
-  } by {
-    no_start_is_cheaper(repertoire, text, efforts, other)
-  }
+  least_efforts(repertoire, before, text)[text.size]
+}
 
-  var strokes = List<Stroke>(), language = Language.english, at: Size = 0
-  while at < text.size {
-    invariant at <= text.size
-    invariant after_strokes(repertoire.layout, :english, strokes)
-      == Typed { language, text: text[..at] }
-    invariant efforts[0][0] == plus(effort_of(strokes), efforts[at][Int(language)])
+// Returns a sequence that takes the effort that `efforts_after` gave for the language `end`.
+pub fn cheapest_sequence(
+  repertoire: Repertoire,
+  before: Efforts,
+  text: [Char],
+  end: Language,
+) -> Sequence {
+  claim types(repertoire.layout, result.start, result.strokes, text)
+  claim language_after(repertoire.layout, result.start, result.strokes) == end
+  claim efforts_after(repertoire, before, text)[Int(end)]
+    == plus(before[Int(result.start)], effort_of(result.strokes))
 
-    move = try best_move(repertoire, text, efforts, at, language)
-    prove efforts[0][0] == effort_of(strokes) + move.total
-    spec afterward = efforts[at + move.piece.text().size]
+  efforts = least_efforts(repertoire, before, text)
+  var backward = List<Stroke>(), language = end, at: Size = text.size
+  while at > 0 {
+    move = best_move(repertoire, text, efforts, at, language) else panic("an effort has a move")
+    backward.push(move.way.stroke)
+    if move.way.accent is some(accent) { backward.push(accent) }
     if move.switch is some(switch) {
-      strokes.push(switch)
+      backward.push(switch)
       language = language.other()
     }
 
-    spec effort = effort_of(strokes) + move.way.effort()
-    prove efforts[0][0] == plus(effort, afterward[Int(language)])
-
-    proof way_adds_its_piece(repertoire.layout, strokes, move.way, move.piece)
-    if move.way.accent is some(accent) { strokes.push(accent) }
-    strokes.push(move.way.stroke)
-    prove effort_of(strokes) == effort
-    at += if move.piece.mark is none { 1 } else { 2 }
+    at -= if move.piece.mark is none { 1 } else { 2 }
   }
 
-  strokes
+  backward.reverse()
+  Sequence { start: language, strokes: backward }
 }

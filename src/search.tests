@@ -1,12 +1,18 @@
 import random
 import ./helpers { layout_of }
+import ./layout { Layout }
 import ./model
 import ./plain_table { standard }
 
-fn keys_for(layout: Layout, text: Str) -> Text? {
-  strokes = try cheapest_sequence(Repertoire(layout), text.char_list())
-  strokes.map(stroke => stroke.label()).join(" ")
+fn from_english(layout: Layout, text: Str) -> List<Stroke>? {
+  (repertoire, chars) = (Repertoire(layout), text.char_list())
+  end = try cheaper_language(efforts_after(repertoire, first_efforts, chars))
+  cheapest_sequence(repertoire, first_efforts, chars, end).strokes
 }
+
+fn keys_of(strokes: [Stroke]) -> Text { strokes.map(stroke => stroke.label()).join(" ") }
+
+fn keys_for(layout: Layout, text: Str) -> Text? { keys_of(try from_english(layout, text)) }
 
 test "Shift is held by the other hand" {
   expect keys_for(standard(), "A:") == "RShift+A LShift+;"
@@ -22,6 +28,19 @@ test "a switch is made early if that pays off" {
   layout = layout_of(["Caps en Switch", "R en .", "F he .", "J he alef"])
   expect keys_for(layout, ".") == "R"
   expect keys_for(layout, ".\u{5d0}") == "Caps F J"
+}
+
+test "a text starts in whichever language is cheaper overall, and ends in the one that's asked for" {
+  (before, end, start, keys, effort) = each(
+    ([some(0), none], Language.hebrew, Language.english, "Caps J", 6),
+    ([some(10), some(14)], Language.hebrew, Language.hebrew, "J", 15),
+    ([some(10), some(16)], Language.hebrew, Language.english, "Caps J", 16),
+    ([none, some(7)], Language.english, Language.hebrew, "Caps R", 15),
+  )
+  repertoire = Repertoire(layout_of(["Caps en Switch", "Caps he Switch", "R en .", "J he ."]))
+  sequence = cheapest_sequence(repertoire, before, ['.'], end)
+  expect sequence.start == start and keys_of(sequence.strokes) == keys
+  expect efforts_after(repertoire, before, ['.'])[Int(end)] == effort
 }
 
 test "an accent key comes before its letter, and a plain point after it" {
@@ -54,7 +73,7 @@ test "the search matches a typist who tries everything" {
       expect Repertoire(layout).is_available(Piece { char }) == (least is not none)
     }
 
-    if cheapest_sequence(Repertoire(layout), text.char_list()) is some(strokes) {
+    if from_english(layout, text) is some(strokes) {
       expect least is some(effort) and model.play(layout, strokes) == (text, effort)
       possible_count += 1
     } else {
