@@ -1,8 +1,10 @@
 import random
 import system { FakeDisk }
 import ./helpers { stroke_of }
+import ./layout { Layer }
 import ./model
 import ./plain_table { standard }
+import ./sample
 import ./test_screen { Screen, down, left, right, standard_screen }
 
 with Fs, Disk, FileInfo, FileControl = FakeDisk.new()
@@ -111,4 +113,71 @@ test "the next message's sequence is shown from its start" {
   var screen = Screen(standard(), ["a".repeat(20), "the quick brown fox jumps"])
   text = screen.press("2{right}{down}")
   expect text.contains("2 the quick brown fox jumps\n") and text.contains("awkward\nT H E Space")
+}
+
+const shalom = "\u{5e9}\u{5dc}\u{5d5}\u{5dd}\n"
+const ken = "\u{5db}\u{5df}.\n"
+
+fn has_all(page: Str, parts: [Str]) -> Bool { parts.all(part => page.contains(part)) }
+
+test "a run of Hebrew messages takes one switch" {
+  var screen = Screen(standard(), sample.split_messages(shalom.repeat(10)))
+  expect has_all(screen.press(""), ["Effort 185 ", "Strokes 51 ", "Switches 1 "])
+  expect screen.press("2").contains("\n6 strokes, effort 23, starts in English awkward\n")
+  expect screen.press(down)
+    .contains("\n5 strokes, effort 18, starts in Hebrew awkward\nA K U O Enter\nshin lamed vav")
+}
+
+test "an English message after a Hebrew one starts with a switch" {
+  var screen = Screen(standard(), [shalom, "hello\n"])
+  expect has_all(screen.press(""), ["Effort 49 ", "Switches 2 "])
+  expect screen.press("2{down}")
+    .contains("starts in Hebrew awkward\nCaps H E L L O Enter\nSwitch h e l l o enter\n")
+}
+
+test "a message takes a dearer sequence if that saves more later" {
+  var screen = Screen(standard(), [ken])
+  expect screen.press("2").contains("effort 21, starts in English awkward\nCaps F I / Enter\n")
+
+  screen = Screen(standard(), [ken, "ok\n"])
+  expect screen.press("").contains("Effort 37 ")
+  expect screen.press("2").contains("effort 25, starts in English awkward\nCaps F I Caps . Enter\n")
+  expect screen.press(down).contains("effort 12, starts in English awkward\nO K Enter\n")
+}
+
+test "the language carries past an impossible message" {
+  var screen = Screen(standard(), [shalom, "ok 🎉\n", shalom])
+  expect has_all(screen.press(""), ["in 2 of 3 messages", "Effort 41 ", "Switches 1 "])
+  expect screen.press("2{down}{down}").contains("starts in Hebrew")
+}
+
+fn with_no_way_back() -> Layout {
+  var layout = standard()
+  layout.assign(:caps, Layer { language: :hebrew, level: :base }, :empty)
+  layout
+}
+
+test "with no way back to English, the order of the messages matters" {
+  var screen = Screen(with_no_way_back(), [shalom, "hello\n", shalom])
+  expect has_all(screen.press(""), ["in 2 of 3 messages", "Effort 41 "])
+  expect screen.press("2{down}").contains("This message needs a switch back to English.")
+  expect screen.press("3").contains("1 message needs a switch back to English, first on line 2.")
+
+  screen = Screen(with_no_way_back(), ["hello\n", shalom])
+  expect has_all(screen.press(""), ["Every message can be typed.", "Effort 44 "])
+}
+
+test "a message stays in English, at any cost, if a later one couldn't be typed otherwise" {
+  // In Hebrew, each slash would take an effort of 1, and not 5.
+  var layout = with_no_way_back()
+  layout.assign(:f, Layer { language: :hebrew, level: :base }, :character('/'))
+  var screen = Screen(layout, ["/////\n", "/////\n", "a\n"])
+  expect has_all(screen.press(""), ["Every message can be typed.", "Effort 74 ", "Switches 0 "])
+}
+
+const team_sample: Str = embed "../example/team.txt"
+
+test "the example's figures" {
+  var screen = Screen(standard(), sample.split_messages(team_sample))
+  expect has_all(screen.press(""), ["in 17 of 19 messages", "Effort 3,101 ", "Switches 27 "])
 }
