@@ -60,24 +60,34 @@ fn keys_in_view(edit screen: Screen) -> List<Text> {
     .filter(word => not word[0] is 'a'..='z')  // These are in the help at the bottom.
 }
 
-test "a typist who follows the keys on the screen types the message" {
+test "a typist who follows the keys on the screen, in order, types the possible messages" {
   set_time_limit(120s)
-  var rng = random.new(7), typed_count = 0
+  var rng = random.new(7), typed_count = 0, hebrew_count = 0
   for _ in 0..150 {
     layout = model.random_layout(edit rng)
-    texts = [model.random_text(edit rng), model.random_text(edit rng)]
-    var screen = Screen(layout, texts)
-    screen.session.resize((30 + rng.below(30), 60))
+    texts = model.random_sample(edit rng)
+    (impossible_lines, least) = model.type_sample(layout, texts)
+    var screen = Screen(layout, texts), keyboard = model.Keyboard { layout }, total = 0
     for index, text in texts {
+      screen.session.resize((80, 60))
       page = screen.press(if index == 0 { "2" } else { down })
-      effort = model.least_effort(layout, text) else continue
+      expect page.contains("starts in") != impossible_lines.has(index + 1)
+      if impossible_lines.has(index + 1) { continue }
+
+      start = if keyboard.is_hebrew { "Hebrew" } else { "English" }
+      screen.session.resize((30 + rng.below(30), 60))  // The keys wrap at this width.
       strokes = keys_in_view(edit screen).map(keys => stroke_of(keys))
-      expect model.play(layout, strokes) == (text, effort) and page.contains("effort {effort},")
+      (typed, effort) = keyboard.play(strokes) else panic("the keys can be pressed")
+      expect typed == text and page.contains("effort {effort}, starts in {start} ")
+      total += effort
       if strokes.size > 3 { typed_count += 1 }
+      if start == "Hebrew" { hebrew_count += 1 }
     }
+
+    expect total == least
   }
 
-  expect typed_count > 10
+  expect typed_count > 10 and hebrew_count > 10
 }
 
 test "scrolling either way skips no stroke, however few fit" {

@@ -81,8 +81,9 @@ fn all_chords() -> List<List<Spot>> {
 
 const every_chord = all_chords()
 
-pub fn least_effort(layout: Layout, text: Str) -> Int? {
-  var best = Map.of_pairs([(Typist {}, 0)]), waiting: List<Typist> = [Typist {}]
+// `earlier` and the result give the least effort that leaves a typist between two messages.
+fn type_message(layout: Layout, earlier: Map<Typist, Int>, text: Str) -> Map<Typist, Int> {
+  var best = copy earlier, waiting = earlier.keys()
   while waiting.pop() is some(typist) {
     for chord in every_chord {
       next = press(layout, typist, chord) else continue
@@ -94,22 +95,49 @@ pub fn least_effort(layout: Layout, text: Str) -> Int? {
     }
   }
 
-  [false, true].filter_map(is_hebrew => best.get(Typist { is_hebrew, typed: text })).min()
+  var finished = Map<Typist, Int>()
+  for is_hebrew in [false, true] {
+    if best.get(Typist { is_hebrew, typed: text }) is some(effort) {
+      finished[Typist { is_hebrew }] = effort
+    }
+  }
+
+  finished
 }
 
+// Returns the lines that are impossible, and the least effort that types the others in order.
+pub fn type_sample(layout: Layout, texts: [Text]) -> (List<Int>, Int) {
+  var typists = Map.of_pairs([(Typist {}, 0)]), impossible_lines = List<Int>()
+  for index, text in texts {
+    finished = type_message(layout, typists, text)
+    if finished.is_empty() { impossible_lines.push(index + 1) } else { typists = finished }
+  }
+
+  (impossible_lines, typists.values().min() else panic("some typist gets to the end"))
+}
+
+pub fn least_effort(layout: Layout, text: Str) -> Int? {
+  (impossible_lines, effort) = type_sample(layout, [text])
+  if impossible_lines.is_empty() { effort } else { none }
+}
+
+// A keyboard that starts in English, and stays in whatever language it's left in.
+pub data Keyboard { layout: Layout, is_hebrew: Bool = false }
+
 // Returns what the strokes type, and their effort.
-pub fn play(layout: Layout, strokes: [Stroke]) -> (Text, Int)? {
-  var typist = Typist {}, effort = 0
+pub fn Keyboard.play(edit self, strokes: [Stroke]) -> (Text, Int)? {
+  var typist = Typist { is_hebrew: @is_hebrew }, effort = 0
   for stroke in strokes {
     var chord = List<Spot>()
     for key in stroke.keys() {
       chord.push(try Spot.all.first_where(spot => spot.key == key))
     }
 
-    typist = try press(layout, typist, chord)
+    typist = try press(@layout, typist, chord)
     effort += chord_effort(chord)
   }
 
+  @is_hebrew = typist.is_hebrew
   if typist.accent is none { (typist.typed, effort) } else { none }
 }
 
@@ -131,4 +159,10 @@ pub fn random_text(edit rng: random.Rng) -> Text {
   var text = ""
   for _ in 0..rng.below(7) { text.push_char(letters[rng.below(letters.size)]) }
   text
+}
+
+pub fn random_sample(edit rng: random.Rng) -> List<Text> {
+  var texts = List<Text>()
+  for _ in 0..rng.below(7) { texts.push(random_text(edit rng)) }
+  texts
 }

@@ -4,8 +4,9 @@ part replay_figures
 import ./board { Finger, Key, Stroke }
 import ./layout { Cell, Language, Layout, layers }
 import ./repertoire { Repertoire }
-import ./search { cheaper_language, cheapest_sequence, effort_of, efforts_after, first_efforts }
-import ./typing { Piece, Sequence, action_of, can_reach, can_type, language_after, types }
+import ./search { cheaper_language, cheapest_sequence, efforts_after, first_efforts }
+import ./sequences { are_complete, are_exact, are_unbeaten }
+import ./typing { Piece, Sequence, action_of, can_reach, can_type, language_after }
 
 pub type Outcome =
   | typed(Sequence)
@@ -43,7 +44,9 @@ pub type Replay {
   pub readonly stranded_lines: List<Int>,
   pub readonly reachable: Set<Cell>,
 }
-  claim every message in @messages { message.is_exact(@layout) and message.is_unbeaten(@layout) }
+  claim are_exact(@layout, sequences_of(@messages), texts_of(@messages))
+  claim are_unbeaten(@layout, sequences_of(@messages), texts_of(@messages), @totals.effort)
+  claim are_complete(@layout, sequences_of(@messages), texts_of(@messages))
   claim every cell: Cell { @reachable.has(cell) == can_reach(@layout, cell) }
   claim every message in @messages { message.blames_fairly(@layout) }
   claim every missing in @missing { missing.is_true_of(@layout) }
@@ -51,19 +54,15 @@ pub type Replay {
     @totals.figure(figure) == figure.of_messages(@layout, @messages)
   }
 
-spec fn Message.is_exact(self, layout: Layout) -> Bool {
-  :typed(sequence) = @outcome else return true
-  sequence.start is :english and types(layout, sequence.start, sequence.strokes, @text.char_list())
+spec fn Message.sequence(self) -> Sequence? {
+  if @outcome is :typed(sequence) { sequence } else { none }
 }
 
-// If any sequence types the message, the outcome is one that takes no more effort.
-spec fn Message.is_unbeaten(self, layout: Layout) -> Bool {
-  every other: [Stroke] {
-    if types(layout, :english, other, @text.char_list()) {
-      @outcome is :typed(sequence) and effort_of(sequence.strokes) <= effort_of(other)
-    }
-  }
+spec fn sequences_of(messages: [Message]) -> [Sequence?] {
+  messages.map(message => message.sequence())
 }
+
+spec fn texts_of(messages: [Message]) -> [Text] { messages.map(message => message.text) }
 
 spec fn Message.blames_fairly(self, layout: Layout) -> Bool {
   :lacks(chars) = @outcome else return true
@@ -97,9 +96,7 @@ pub fn Replay.new(layout: Layout, texts: [Text]) -> Replay {
 pub fn Replay.texts(self) -> List<Text> { @messages.map(message => message.text) }
 
 fn retype(repertoire: Repertoire, text: Str) -> Message {
-  claim result.text == text and result.is_exact(repertoire.layout)
-  claim result.is_unbeaten(repertoire.layout)
-  claim result.blames_fairly(repertoire.layout)
+  claim result.text == text and result.blames_fairly(repertoire.layout)
 
   chars = text.char_list()
   if cheaper_language(efforts_after(repertoire, first_efforts, chars)) is some(end) {

@@ -34,6 +34,35 @@ test "a switch that only goes one way strands the typist" {
   expect replay.stranded_lines == [2] and replay.impossible_lines == [2] and replay.missing == []
 }
 
+test "a sample is typed as it would be by a typist who tries everything" {
+  set_time_limit(120s)
+  var rng = random.new(10), hebrew_count = 0, stranded_count = 0
+  for _ in 0..2000 {
+    layout = model.random_layout(edit rng)
+    texts = model.random_sample(edit rng)
+    replay = Replay(layout, texts)
+    expect (replay.impossible_lines, replay.totals.effort) == model.type_sample(layout, texts)
+
+    var keyboard = model.Keyboard { layout }, total = 0
+    for message in replay.messages {
+      :typed(sequence) = message.outcome else continue
+      expect (sequence.start is :hebrew) == keyboard.is_hebrew
+      if keyboard.is_hebrew { hebrew_count += 1 }
+      (typed, effort) = keyboard.play(sequence.strokes) else panic("the keys can be pressed")
+      expect typed == message.text
+      total += effort
+    }
+
+    expect total == replay.totals.effort
+    stranded_count += replay.stranded_lines.count(line => {
+      model.least_effort(layout, texts[line - 1]) is not none
+    })
+  }
+
+  // Both have to be common: starting in Hebrew, and being impossible only because of what's above.
+  expect hebrew_count > 100 and stranded_count > 20
+}
+
 test "a message is only called stranded if a way back to English would mend it" {
   var rng = random.new(2), stranded_count = 0
   for _ in 0..1000 {

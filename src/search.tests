@@ -74,7 +74,8 @@ test "the search matches a typist who tries everything" {
     }
 
     if from_english(layout, text) is some(strokes) {
-      expect least is some(effort) and model.play(layout, strokes) == (text, effort)
+      var keyboard = model.Keyboard { layout }
+      expect least is some(effort) and keyboard.play(strokes) == (text, effort)
       possible_count += 1
     } else {
       expect least is none

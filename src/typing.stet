@@ -149,6 +149,24 @@ pub spec fn types(layout: Layout, from: Language, strokes: [Stroke], text: [Char
 // One message's strokes, and the language that the keyboard is in before the first of them.
 pub data Sequence { start: Language, strokes: List<Stroke> }
 
+// Presses each text's sequence in turn, passing over a text that has none, and returns the language
+// that they end in. Each has to start in the keyboard's language, and type just its own text.
+pub spec fn after_sequences(
+  layout: Layout,
+  from: Language,
+  sequences: [Sequence?],
+  texts: [Text],
+) -> Language? {
+  if sequences.size != texts.size { return none }
+  if sequences.size == 0 { return from }
+  first = sequences[0] else return after_sequences(layout, from, sequences[1..], texts[1..])
+  if first.start != from or not types(layout, from, first.strokes, texts[0].char_list()) {
+    return none
+  }
+
+  after_sequences(layout, language_after(layout, from, first.strokes), sequences[1..], texts[1..])
+}
+
 pub spec fn can_type(layout: Layout, text: [Char]) -> Bool {
   any strokes: [Stroke] { types(layout, :english, strokes, text) }
 }
