@@ -1,15 +1,15 @@
 # Notes
 
 ## Open questions
-- **Is the sample one text, or many?** Each line is taken as one message, which starts in English.
-  So a run of Hebrew lines counts a switch for each, where a real keyboard would stay in Hebrew.
-  An English line after a Hebrew one counts none, even if the layout has no way back to English.
+None.
 
 ## Rules that must always hold
-1. Every key sequence that I'm shown types its message exactly, character for character.
+1. Every key sequence that I'm shown types its message exactly, character for character. If I start in
+   English and press them all in order, I get exactly the messages that are shown as possible.
 2. A character counts as available only if I can also press the keys that reach its layer.
 3. A suggested swap never moves a key that I pinned.
-4. No key sequence is cheaper than the one shown, and nothing that I could type is called impossible.
+4. No way of typing those messages in order takes less effort than the total shown. A message is
+   called impossible only if I couldn't type it after the possible ones before it.
 5. The figures on the screen are for the layout on the screen.
 6. A layout that I save comes back as it was, and a failed save doesn't spoil the one before.
 7. Hebrew characters appear by name, so that the terminal can't reorder the table.
@@ -17,6 +17,9 @@
 ## Other rules
 - A message's line break is typed as `enter`. CR LF is one line break, and a byte-order mark is skipped.
 - The change in a total is shown only if the edit left the same messages possible.
+- A switch between two messages goes at the start of the second one's sequence.
+- An accent key never reaches from one message into the next. So a line that starts with a bare
+  combining mark isn't typed by putting an accent on the Enter before it.
 - A key sequence scrolls by eight strokes, or by fewer if the screen is so small that one would be
   skipped.
 - A count has commas, as does the stroke that a scrolled sequence starts from. A line number has none.

@@ -38,11 +38,21 @@ The layout is saved as a plain table, which you can also edit by hand:
   types the accent alone.
 - A table may leave keys out. The Layout page then says so, until a save writes them all.
 
+## How the sample is typed
+The sample is one text, typed from top to bottom. The first message starts in English, and each later
+one in the language in which the last one ended. Each has its own key sequence, which types just that
+message and leaves no accent key waiting. The sequences are the cheapest over the whole sample, so a
+message may take a dearer one if that saves more later.
+
+Earlier messages come first. A message is impossible only if no way of typing the possible ones before
+it lets it be typed. It's then left out, and the language carries past it. If all its characters are
+available, it "needs a switch back to English".
+
 ## Effort
-Each message starts in English. A *stroke* is one tap, with whatever is held for it. Each of its keys
-costs 1, plus 2 for each key that the finger has to reach, plus 1 for a ring finger or 2 for a little
-one. Needing one finger twice costs 6 more. That, or a reach of two keys or more, makes the stroke
-*awkward*. [src/board.stet](src/board.stet) has each key's finger and reach.
+A *stroke* is one tap, with whatever is held for it. Each of its keys costs 1, plus 2 for each key that
+the finger has to reach, plus 1 for a ring finger or 2 for a little one. Needing one finger twice costs
+6 more. That, or a reach of two keys or more, makes the stroke *awkward*.
+[src/board.stet](src/board.stet) has each key's finger and reach.
 
 ## Limits
 - The effort numbers are an estimate for a touch typist on a US keyboard, and weren't measured.

@@ -13,7 +13,8 @@ test "a message's keys are shown above what they type" {
   var screen = standard_screen()
   expect screen.press("2").contains("qq ⟨alef⟩")
   expect screen.press("").contains("Q Q Space Caps T Enter\nq q space Switch alef enter")
-  expect screen.press(down).contains("1 stroke, effort 1, starts in English awkward\nF\nf")
+  expect screen.press(down)
+    .contains("2 strokes, effort 6, starts in Hebrew awkward\nCaps F\nSwitch f")
 }
 
 test "a long sequence scrolls, and remembers the switches that are out of sight" {

@@ -4,8 +4,7 @@ part replay_figures
 import ./board { Finger, Key, Stroke }
 import ./layout { Cell, Language, Layout, layers }
 import ./repertoire { Repertoire }
-import ./search { cheaper_language, cheapest_sequence, efforts_after, first_efforts }
-import ./sequences { are_complete, are_exact, are_unbeaten }
+import ./sequences { are_complete, are_exact, are_unbeaten, cheapest_sequences }
 import ./typing { Piece, Sequence, action_of, can_reach, can_type, language_after }
 
 pub type Outcome =
@@ -79,7 +78,7 @@ pub fn Replay.new(layout: Layout, texts: [Text]) -> Replay {
   claim result.layout == layout and result.texts() == texts
 
   repertoire = Repertoire(layout)
-  messages = texts.map(text => retype(repertoire, text))
+  messages = retype(repertoire, texts)
   usage = count_usage(layout, messages)
   Replay {
     layout,
@@ -95,19 +94,23 @@ pub fn Replay.new(layout: Layout, texts: [Text]) -> Replay {
 
 pub fn Replay.texts(self) -> List<Text> { @messages.map(message => message.text) }
 
-fn retype(repertoire: Repertoire, text: Str) -> Message {
-  claim result.text == text and result.blames_fairly(repertoire.layout)
-
-  chars = text.char_list()
-  if cheaper_language(efforts_after(repertoire, first_efforts, chars)) is some(end) {
-    return Message {
-      text,
-      outcome: :typed(cheapest_sequence(repertoire, first_efforts, chars, end)),
+fn retype(repertoire: Repertoire, texts: [Text]) -> List<Message> {
+  var messages = List<Message>()
+  for index, found in take cheapest_sequences(repertoire, texts) {
+    outcome: Outcome = match take found {
+      some(sequence) => :typed(sequence)
+      none => why_impossible(repertoire, texts[index])
     }
+
+    messages.push(Message { text: texts[index], outcome })
   }
 
-  lacking = unavailable_chars(repertoire, chars)
-  Message { text, outcome: if lacking.is_empty() { :stranded } else { :lacks(lacking) } }
+  messages
+}
+
+fn why_impossible(repertoire: Repertoire, text: Str) -> Outcome {
+  lacking = unavailable_chars(repertoire, text.char_list())
+  if lacking.is_empty() { :stranded } else { :lacks(lacking) }
 }
 
 fn unavailable_chars(repertoire: Repertoire, chars: [Char]) -> List<Char> {

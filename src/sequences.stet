@@ -2,7 +2,10 @@
 // list of them, none stands for a message that's left out.
 import ./board { Stroke }
 import ./layout { Layout }
-import ./search { effort_of }
+import ./repertoire { Repertoire }
+import ./search {
+  Efforts, cheaper_language, cheapest_sequence, effort_of, efforts_after, first_efforts,
+}
 import ./typing { Sequence, after_sequences, types }
 
 pub spec fn total_effort(sequences: [Sequence?]) -> Int {
@@ -43,4 +46,35 @@ pub spec fn are_complete(layout: Layout, sequences: [Sequence?], texts: [Text]) 
       sequences[at] is not none
     }
   }
+}
+
+// A message may take a dearer sequence if that saves more later, so none is chosen until the end of
+// the sample is known. This goes down the sample for the efforts, and back up it for the sequences.
+pub fn cheapest_sequences(repertoire: Repertoire, texts: [Text]) -> List<Sequence?> {
+  claim are_exact(repertoire.layout, result, texts)
+  claim are_unbeaten(repertoire.layout, result, texts, total_effort(result))
+  claim are_complete(repertoire.layout, result, texts)
+
+  // `before` has the efforts that come before each message, or none if the message is impossible.
+  var before = List<Efforts?>(), efforts = first_efforts
+  for text in texts {
+    after = efforts_after(repertoire, efforts, text.char_list())
+    if cheaper_language(after) is none {
+      before.push(none)
+    } else {
+      before.push(efforts)
+      efforts = after
+    }
+  }
+
+  var language = cheaper_language(efforts) else panic("the possible messages can be typed")
+  var sequences = List<Sequence?>.filled(texts.size, none)
+  for index in reverse 0..texts.size {
+    earlier = before[index] else continue
+    sequence = cheapest_sequence(repertoire, earlier, texts[index].char_list(), language)
+    language = sequence.start
+    sequences[index] = sequence
+  }
+
+  sequences
 }

@@ -13,9 +13,9 @@ test "the first screen has the table, the totals and the finger load" {
   expect screen.press("").contains(
     each(
       "T t T -- -- alef T -- --",
-      "Effort 27",
-      "Switches 1",
-      "L little 43%",
+      "Effort 32",
+      "Switches 2",
+      "L little 50%",
       "Every message",
       "delete clear",
     )
@@ -69,15 +69,15 @@ test "clearing a cell retypes the sample, and a lost message doesn't look like a
   var screen = standard_screen()
   text = screen.press("\x7f")
   expect text.contains("Impossible: q") and text.contains("1 of 2") and not text.contains("(-")
-  expect screen.press("u").contains("Effort 27")
+  expect screen.press("u").contains("Effort 32")
 }
 
 // The sample has two q's, which take an effort of 5 each on Q, and 1 on D.
 test "an exchange shows what it saved" {
   var screen = standard_screen()
   expect screen.press("x" + down.repeat(16)).contains("exchanges this cell with Q in en")
-  expect screen.press("x").contains(each("D in en: q", "Effort 19 (-8)"))
-  expect screen.press("u").contains(each("D in en: d", "Effort 27 (+8)"))
+  expect screen.press("x").contains(each("D in en: q", "Effort 24 (-8)"))
+  expect screen.press("u").contains(each("D in en: d", "Effort 32 (+8)"))
 }
 
 test "a cell takes a character or a name" {

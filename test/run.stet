@@ -49,7 +49,7 @@ fn edit_and_save() {
   child = start()
   terminal = Exec.stream(child, :input) else panic("it has no terminal")
   var screen = tui.Pane.new(80, 24, 0)
-  wait_for(terminal, edit screen, "Switches 100,000")
+  wait_for(terminal, edit screen, "Switches 100,001")
   terminal.add("\r\u{5d0}\r".bytes)
   wait_for(terminal, edit screen, "Impossible: q")
   terminal.add("s".bytes)
@@ -68,7 +68,7 @@ fn stop_while_busy() {
   child = start()
   terminal = Exec.stream(child, :input) else panic("it has no terminal")
   var screen = tui.Pane.new(80, 24, 0)
-  wait_for(terminal, edit screen, "Switches 100,000")
+  wait_for(terminal, edit screen, "Switches 100,001")
   terminal.add("\x1b[B\r\u{5d0}\r".bytes)
   wait_for(terminal, edit screen, "W in en: alef")
   terminal.add(("\x1b[B" + "p".repeat(8)).bytes)
@@ -82,7 +82,9 @@ fn stop_while_busy() {
 }
 
 fn main() {
-  io.save("sample.txt", "\u{5db}\u{5df}, queue.push(café)\n".repeat(50_000))
+  // Each mixed line takes two switches, and the Hebrew lines take one between them all.
+  mixed = "\u{5db}\u{5df}, queue.push(café)\n".repeat(50_000)
+  io.save("sample.txt", mixed + "\u{5db}\u{5df}\n".repeat(50_000))
   stop_while_busy()
   edit_and_save()
 }
