@@ -278,22 +278,28 @@ pub fn Repertoire.is_available(self, piece: Piece) -> Bool {
   }
 
   if @way_to(:english, piece) is some(way) {
-    proof way_adds_its_piece(@layout, [], way, piece)
+    proof way_adds_its_piece(@layout, :english, [], way, piece)
     return true
   }
 
   switch = @switch_from(:english) else return false
   way = @way_to(:hebrew, piece) else return false
-  proof way_adds_its_piece(@layout, [switch], way, piece)
+  proof way_adds_its_piece(@layout, :english, [switch], way, piece)
   true
 }
 
-pub proof fn way_adds_its_piece(layout: Layout, strokes: [Stroke], way: Way, piece: Piece) {
-  require after_strokes(layout, :english, strokes) is some(before)
+pub proof fn way_adds_its_piece(
+  layout: Layout,
+  from: Language,
+  strokes: [Stroke],
+  way: Way,
+  piece: Piece,
+) {
+  require after_strokes(layout, from, strokes) is some(before)
     and before.accent is none
     and way.gives(layout, before.language, piece)
-  claim after_strokes(layout, :english, strokes) is some(before)
-    and after_strokes(layout, :english, strokes + way.strokes())
+  claim after_strokes(layout, from, strokes) is some(before)
+    and after_strokes(layout, from, strokes + way.strokes())
       == typing.Typed { ..before, text: before.text + piece.text() }
 }
 
