@@ -4,7 +4,8 @@ part replay_figures
 import ./board { Finger, Key, Stroke }
 import ./layout { Cell, Language, Layout, layers }
 import ./repertoire { Repertoire }
-import ./sequences { are_complete, are_exact, are_unbeaten, cheapest_sequences }
+import ./search { effort_of }
+import ./sequences { are_complete, are_exact, are_unbeaten, cheapest_sequences, total_effort }
 import ./typing { Piece, Sequence, action_of, can_reach, can_type, language_after }
 
 pub type Outcome =
@@ -80,6 +81,7 @@ pub fn Replay.new(layout: Layout, texts: [Text]) -> Replay {
   repertoire = Repertoire(layout)
   messages = retype(repertoire, texts)
   usage = count_usage(layout, messages)
+  proof effort_is_total(layout, messages)
   Replay {
     layout,
     usage,
@@ -95,8 +97,26 @@ pub fn Replay.new(layout: Layout, texts: [Text]) -> Replay {
 pub fn Replay.texts(self) -> List<Text> { @messages.map(message => message.text) }
 
 fn retype(repertoire: Repertoire, texts: [Text]) -> List<Message> {
+  claim texts_of(result) == texts and are_exact(repertoire.layout, sequences_of(result), texts)
+  claim are_unbeaten(
+    repertoire.layout,
+    sequences_of(result),
+    texts,
+    total_effort(sequences_of(result)),
+  )
+  claim are_complete(repertoire.layout, sequences_of(result), texts)
+  claim every message in result { message.blames_fairly(repertoire.layout) }
+
+  sequences = cheapest_sequences(repertoire, texts)
+  spec chosen = sequences
   var messages = List<Message>()
-  for index, found in take cheapest_sequences(repertoire, texts) {
+  for index, found in take sequences {
+    invariant messages.size == index and every at in 0..index {
+      messages[at].text == texts[at]
+        and messages[at].sequence() == chosen[at]
+        and messages[at].blames_fairly(repertoire.layout)
+    }
+
     outcome: Outcome = match take found {
       some(sequence) => :typed(sequence)
       none => why_impossible(repertoire, texts[index])
@@ -105,10 +125,14 @@ fn retype(repertoire: Repertoire, texts: [Text]) -> List<Message> {
     messages.push(Message { text: texts[index], outcome })
   }
 
+  prove sequences_of(messages) == chosen
   messages
 }
 
 fn why_impossible(repertoire: Repertoire, text: Str) -> Outcome {
+  claim not result is :typed(_)
+    and Message { text, outcome: result }.blames_fairly(repertoire.layout)
+
   lacking = unavailable_chars(repertoire, text.char_list())
   if lacking.is_empty() { :stranded } else { :lacks(lacking) }
 }

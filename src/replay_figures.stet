@@ -41,3 +41,19 @@ spec fn Totals.figure(self, figure: Figure) -> Int {
     :presses(key) => @presses.get(key) else 0
   }
 }
+
+// The effort that's shown is the one that the search keeps down.
+proof fn effort_is_total(layout: Layout, messages: [Message]) {
+  claim Figure.effort.of_messages(layout, messages) == total_effort(sequences_of(messages))
+
+  if messages.last() is some(last) {
+    earlier = messages[..messages.size - 1]
+    effort_is_total(layout, earlier)
+    prove sequences_of(messages) == sequences_of(earlier) + [last.sequence()]
+    if last.outcome is :typed(sequence) { effort_is_sum(layout, sequence.start, sequence.strokes) }
+  }
+}
+
+proof fn effort_is_sum(layout: Layout, from: Language, strokes: [Stroke]) {
+  claim Figure.effort.of_sequence(layout, from, strokes) == effort_of(strokes)
+}

@@ -1,12 +1,15 @@
 // The key sequences for a whole sample, which is one text that's typed from top to bottom. In a
 // list of them, none stands for a message that's left out.
+part sequences_proof
+
 import ./board { Stroke }
-import ./layout { Layout }
+import ./layout { Language, Layout }
 import ./repertoire { Repertoire }
 import ./search {
-  Efforts, cheaper_language, cheapest_sequence, effort_of, efforts_after, first_efforts,
+  Efforts, at_most, cheaper_language, cheapest_sequence, effort_of, efforts_after, first_efforts,
+  is_floor, least_ready, plus,
 }
-import ./typing { Sequence, after_sequences, types }
+import ./typing { Sequence, after_sequences, language_after, types }
 
 pub spec fn total_effort(sequences: [Sequence?]) -> Int {
   sequences.sum(sequence => if sequence is some(typed) { effort_of(typed.strokes) } else { 0 })
@@ -55,26 +58,63 @@ pub fn cheapest_sequences(repertoire: Repertoire, texts: [Text]) -> List<Sequenc
   claim are_unbeaten(repertoire.layout, result, texts, total_effort(result))
   claim are_complete(repertoire.layout, result, texts)
 
-  // `before` has the efforts that come before each message, or none if the message is impossible.
-  var before = List<Efforts?>(), efforts = first_efforts
-  for text in texts {
-    after = efforts_after(repertoire, efforts, text.char_list())
-    if cheaper_language(after) is none {
-      before.push(none)
-    } else {
-      before.push(efforts)
-      efforts = after
+  (efforts, is_possible) = survey(repertoire, texts)
+  end = cheaper_language(efforts[texts.size]) else panic("the possible messages can be typed")
+  var sequences = List<Sequence?>.filled(texts.size, none), language = end
+  for index in reverse 0..texts.size {
+    invariant every at in 0..texts.size {
+      (sequences[at] is not none) == (at >= index and is_possible[at])
+    }
+
+    invariant after_sequences(repertoire.layout, language, sequences[index..], texts[index..])
+      == end
+    invariant efforts[texts.size][Int(end)]
+      == plus(efforts[index][Int(language)], total_effort(sequences[index..]))
+
+    spec later = sequences[index + 1..]
+    if is_possible[index] {
+      sequence = cheapest_sequence(repertoire, efforts[index], texts[index].char_list(), language)
+      language = sequence.start
+      sequences[index] = sequence
+    }
+
+    prove sequences[index..] == [sequences[index]] + later
+    prove sequences[index..][1..] == later and texts[index..][1..] == texts[index + 1..]
+  }
+
+  prove language is :english
+  proof none_are_cheaper(repertoire, texts, efforts, is_possible, sequences)
+  proof none_are_missed(repertoire, texts, efforts, is_possible, sequences)
+  sequences
+}
+
+// Returns the efforts before each message and after the last, and which messages are possible.
+fn survey(repertoire: Repertoire, texts: [Text]) -> (List<Efforts>, List<Bool>) {
+  claim is_survey(repertoire, texts, result.0, result.1)
+  claim every at in 0..texts.size {
+    if result.1[at] {
+      result.0[at + 1] == efforts_after(repertoire, result.0[at], texts[at].char_list())
     }
   }
 
-  var language = cheaper_language(efforts) else panic("the possible messages can be typed")
-  var sequences = List<Sequence?>.filled(texts.size, none)
-  for index in reverse 0..texts.size {
-    earlier = before[index] else continue
-    sequence = cheapest_sequence(repertoire, earlier, texts[index].char_list(), language)
-    language = sequence.start
-    sequences[index] = sequence
+  var efforts = List.filled(texts.size + 1, first_efforts)
+  var is_possible = List.filled(texts.size, false)
+  for index, text in texts {
+    invariant efforts[0] == first_efforts
+    invariant every at in 0..index {
+      is_step(repertoire, efforts[at], texts[at], is_possible[at], efforts[at + 1])
+    }
+
+    invariant every at in 0..index {
+      if is_possible[at] {
+        efforts[at + 1] == efforts_after(repertoire, efforts[at], texts[at].char_list())
+      }
+    }
+
+    after = efforts_after(repertoire, efforts[index], text.char_list())
+    is_possible[index] = cheaper_language(after) is not none
+    efforts[index + 1] = if is_possible[index] { after } else { efforts[index] }
   }
 
-  sequences
+  (efforts, is_possible)
 }
