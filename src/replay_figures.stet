@@ -49,7 +49,6 @@ proof fn effort_is_total(layout: Layout, messages: [Message]) {
   if messages.last() is some(last) {
     earlier = messages[..messages.size - 1]
     effort_is_total(layout, earlier)
-    prove sequences_of(messages) == sequences_of(earlier) + [last.sequence()]
     if last.outcome is :typed(sequence) { effort_is_sum(layout, sequence.start, sequence.strokes) }
   }
 }

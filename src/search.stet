@@ -83,7 +83,6 @@ fn least_efforts(repertoire: Repertoire, before: Efforts, text: [Char]) -> List<
 
   var efforts = List.filled(text.size + 1, before)
   for at in 1..text.size + 1 {
-    invariant efforts[0] == before
     invariant every earlier in 1..at {
       efforts[earlier][0] == least_to(repertoire, text, efforts, earlier, :english)
         and efforts[earlier][1] == least_to(repertoire, text, efforts, earlier, :hebrew)

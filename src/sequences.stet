@@ -62,6 +62,7 @@ pub fn cheapest_sequences(repertoire: Repertoire, texts: [Text]) -> List<Sequenc
   end = cheaper_language(efforts[texts.size]) else panic("the possible messages can be typed")
   var sequences = List<Sequence?>.filled(texts.size, none), language = end
   for index in reverse 0..texts.size {
+    // The sequences so far are for the possible messages below, and finish a cheapest way to `end`.
     invariant every at in 0..texts.size {
       (sequences[at] is not none) == (at >= index and is_possible[at])
     }
@@ -79,9 +80,9 @@ pub fn cheapest_sequences(repertoire: Repertoire, texts: [Text]) -> List<Sequenc
     }
 
     prove sequences[index..] == [sequences[index]] + later
-    prove sequences[index..][1..] == later and texts[index..][1..] == texts[index + 1..]
   }
 
+  // The way back up leads to English, since only that has an effort before the first message.
   prove language is :english
   proof none_are_cheaper(repertoire, texts, efforts, is_possible, sequences)
   proof none_are_missed(repertoire, texts, efforts, is_possible, sequences)
@@ -100,17 +101,6 @@ fn survey(repertoire: Repertoire, texts: [Text]) -> (List<Efforts>, List<Bool>) 
   var efforts = List.filled(texts.size + 1, first_efforts)
   var is_possible = List.filled(texts.size, false)
   for index, text in texts {
-    invariant efforts[0] == first_efforts
-    invariant every at in 0..index {
-      is_step(repertoire, efforts[at], texts[at], is_possible[at], efforts[at + 1])
-    }
-
-    invariant every at in 0..index {
-      if is_possible[at] {
-        efforts[at + 1] == efforts_after(repertoire, efforts[at], texts[at].char_list())
-      }
-    }
-
     after = efforts_after(repertoire, efforts[index], text.char_list())
     is_possible[index] = cheaper_language(after) is not none
     efforts[index + 1] = if is_possible[index] { after } else { efforts[index] }

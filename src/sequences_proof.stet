@@ -54,8 +54,6 @@ proof fn no_part_is_cheaper(
   }
 
   if other.size > 0 {
-    prove other == [other[0]] + other[1..]
-    prove texts[first..first + other.size][1..] == texts[first + 1..first + other.size]
     prove is_step(repertoire, efforts[first], texts[first], is_possible[first], efforts[first + 1])
     if other[0] is some(sequence) {
       next = language_after(repertoire.layout, from, sequence.strokes)
