@@ -12,6 +12,11 @@ test "the totals for two messages, worked out by hand" {
   expect Finger.all.map(finger => totals.load_on(finger)) == [3, 0, 0, 2, 0, 2, 0, 0, 1, 0]
 }
 
+test "an accent key doesn't reach from one message into the next" {
+  layout = layout_of(["F en bet", "J en dead-dagesh", "K en enter"])
+  expect Replay(layout, ["\u{5d1}\n", "\u{5bc}\n"]).impossible_lines == [2]
+}
+
 test "an empty sample takes no effort" { expect Replay(standard(), []).totals == Totals {} }
 
 test "a message that lacks a character gets no sequence, and isn't counted" {
@@ -67,11 +72,13 @@ test "a message is only called stranded if a way back to English would mend it" 
   var rng = random.new(2), stranded_count = 0
   for _ in 0..1000 {
     var layout = model.random_layout(edit rng)
-    text = model.random_text(edit rng)
-    if Replay(layout, [text]).stranded_lines.is_empty() { continue }
+    texts = model.random_sample(edit rng)
+    before = Replay(layout, texts)
+    if before.stranded_lines.is_empty() { continue }
     stranded_count += 1
     layout.assign(:caps, Layer { language: :hebrew, level: :base }, :switch)
-    expect Replay(layout, [text]).impossible_lines == []
+    expect Replay(layout, texts).impossible_lines
+      == before.impossible_lines.filter(line => not before.stranded_lines.has(line))
   }
 
   expect stranded_count > 0

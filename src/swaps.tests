@@ -15,6 +15,14 @@ test "the commonest character goes to the easiest key that isn't pinned" {
   expect layout.swapped(swap) == expected
 }
 
+test "a swap counts a message that starts in Hebrew as Hebrew" {
+  var layout = layout_of(["Caps en Switch", "= he alef"])
+  for key in Key.all { layout.set_pinned(key, not key is :equals | :f) }
+  swap = Swap { language: :hebrew, first: :equals, second: :f }
+  expect suggest(Replay(layout, ["\u{5d0}", "\u{5d0}"]))
+    == [Suggestion { swap, saving: 2 * (9 - 1) }]
+}
+
 test "nothing is suggested if nothing would help" {
   expect suggest(Replay(layout_of(["F en a"]), ["aaa"])) == []
 }
@@ -24,7 +32,7 @@ test "a suggestion saves what it promised, loses no message and leaves pinned ke
   for _ in 0..500 {
     var layout = model.random_layout(edit rng)
     for key in Key.all { layout.set_pinned(key, rng.below(2) == 0) }
-    before = Replay(layout, [model.random_text(edit rng), model.random_text(edit rng)])
+    before = Replay(layout, model.random_sample(edit rng))
     for suggestion in suggest(before) {
       tried_count += 1
       after = Replay(layout.swapped(suggestion.swap), before.texts())
