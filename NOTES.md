@@ -8,7 +8,7 @@ None.
    English and press them all in order, I get exactly the messages that are shown as possible.
 2. A character counts as available only if I can also press the keys that reach its layer.
 3. A suggested swap never moves a key that I pinned.
-4. No way of typing those messages in order takes less effort than the total shown. A message is
+4. No way of typing the possible messages in order takes less effort than the total shown. A message is
    called impossible only if I couldn't type it after the possible ones before it.
 5. The figures on the screen are for the layout on the screen.
 6. A layout that I save comes back as it was, and a failed save doesn't spoil the one before.
@@ -18,6 +18,7 @@ None.
 - A message's line break is typed as `enter`. CR LF is one line break, and a byte-order mark is skipped.
 - The change in a total is shown only if the edit left the same messages possible.
 - A switch between two messages goes at the start of the second one's sequence.
+- Between equally cheap ways, the one that's shown needn't have the fewest switches.
 - An accent key never reaches from one message into the next. So a line that starts with a bare
   combining mark isn't typed by putting an accent on the Enter before it.
 - A key sequence scrolls by eight strokes, or by fewer if the screen is so small that one would be
