@@ -7,12 +7,17 @@ None.
 1. Every key sequence that I'm shown types its message exactly, character for character. If I start in
    English and press them all in order, I get exactly the messages that are shown as possible.
 2. A character counts as available only if I can also press the keys that reach its layer.
-3. A suggested swap never moves a key that I pinned.
+3. After any suggested swap or plan, whatever was shared is still shared, the same messages are
+   possible, and no key that I pinned has moved.
 4. No way of typing the possible messages in order takes less effort than the total shown. A message is
    called impossible only if I couldn't type it after the possible ones before it.
 5. The figures on the screen are for the layout on the screen.
 6. A layout that I save comes back as it was, and a failed save doesn't spoil the one before.
 7. Hebrew characters appear by name, so that the terminal can't reorder the table.
+8. A swap saves at least what it says. A plan that changes anything lowers the effort, and leaves no
+   more changed cells than I allowed.
+9. The Changes page lists exactly the cells that differ now, and compares the two layouts on the same
+   messages.
 
 ## Other rules
 - A message's line break is typed as `enter`. CR LF is one line break, and a byte-order mark is skipped.
@@ -33,8 +38,15 @@ None.
   Latin, Greek or Cyrillic.
 - A pin only binds suggestions, so a pinned key can still be edited by hand. The standard layout
   pins Tab, Caps, Enter, Space and the modifiers.
-- Up to ten swaps are suggested, and no two share a key in one language. They're ranked by what the
-  present sequences would save.
+- Up to ten swaps are suggested, and no two English ones, or two Hebrew ones, share a key. They're
+  ranked by what the present sequences would save, in both languages. A plan goes by that figure too,
+  and takes no swap that saves nothing.
+- A swap isn't suggested if a present stroke would then need one key twice, even if another Shift
+  would do. Nor is it if it changes whether a cell is available. That's judged where the cell's
+  content goes, and an empty cell doesn't count.
+- A plan's limit is written in digits alone, and may be 0 or of any size. "No swap fits." stays until
+  the next key.
+- A message is lost or gained by whether each layout can type it in the whole sample.
 - A key that a table leaves out is empty and unpinned. The Layout page counts such keys, and names the
   first in the table's usual order, until a save works. A table with a mistake isn't opened.
 - Only `s` saves. Quitting with unsaved edits asks first, as does saving over someone else's change.
