@@ -23,10 +23,10 @@ pub type ChangedElsewhere {}
 // The screen is frozen while a save waits for another one to finish.
 const max_wait = 2s
 
-// A file that doesn't exist yet gives the standard layout.
-pub fn LayoutFile.open(path: Path) -> LayoutFile {
+// A file that doesn't exist yet gives the known layout.
+pub fn LayoutFile.open(path: Path, known: Layout = plain_table.standard()) -> LayoutFile {
   text = io.read_text(path) catch io.Error { reason: :missing, .. } {
-    return LayoutFile { path, last_seen: none, layout: plain_table.standard() }
+    return LayoutFile { path, last_seen: none, layout: known }
   }
 
   plain_table.Parsed { layout, absent_keys } = plain_table.parse(text)

@@ -1,4 +1,4 @@
-// keyboard LAYOUT SAMPLE
+// keyboard LAYOUT SAMPLE [KNOWN]
 //
 // Edits a Hebrew and English keyboard layout, and shows how well it types a sample of writing.
 import cli
@@ -6,6 +6,7 @@ import io
 import screen_io { ScreenIo }
 import terminal
 import extra/term_ui as ui
+import ./known_file
 import ./layout_file { LayoutFile }
 import ./plain_table
 import ./sample
@@ -13,11 +14,12 @@ import ./view
 
 // Edits a Hebrew and English keyboard layout, and shows how well it types a sample of writing.
 data Options {
-  layout: cli.File,  // the layout's table, which starts as the standard one if it doesn't exist
+  layout: cli.File,  // the layout's table, which starts as the known one if it doesn't exist
   sample: cli.File,  // UTF-8 text, with a message on each line
+  known: cli.File?,  // the table of the layout that the team knows, if that isn't the standard one
 }
 
-Options is cli.Cli { layout as "LAYOUT", sample as "SAMPLE" }
+Options is cli.Cli { layout as "LAYOUT", sample as "SAMPLE", known as "KNOWN" }
 
 // How long the program has to finish after a signal such as SIGTERM. It notices one only when it
 // has retyped the sample for each edit that's waiting, and a sample may be of any size.
@@ -43,7 +45,13 @@ fn load(options: Options) -> view.State {
     }
   }
 
-  file = LayoutFile.open(options.layout.path())
+  // This comes first, so that a mistake is reported with the file's name if it's also the layout's.
+  known = match options.known {
+    some(table) => known_file.load(table.path())
+    none => plain_table.standard()
+  }
+
+  file = LayoutFile.open(options.layout.path(), known)
   view.State(file, sample.split_messages(io.read_text(options.sample.path())))
 }
 

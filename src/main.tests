@@ -2,6 +2,7 @@
 import sockets { FakeSignals }
 import system { FakeDisk, FakeEnv, FakeLog, FakeStdin, FakeStdout }
 import unix { FakeTerminal }
+import ./layout { layers }
 
 fn disk_with_sample() -> FakeDisk {
   var disk = FakeDisk.new()
@@ -72,4 +73,41 @@ test "edits that a signal would lose are printed too, but saved ones aren't" {
   _ = main()
   expect Stdout.out.contains("key     pin") == is_printed
   expect Fs.files.has("layout.txt") != is_printed
+}
+
+test "a new layout starts as the known one, with its pins" {
+  run_as_written()
+  var known = plain_table.standard()
+  known.assign(:j, layers[0], :character('e'))
+  known.set_pinned(:j, true)
+  known.set_pinned(:caps, false)
+  io.save("known.txt", plain_table.format(known))
+  Env.arguments.push("known.txt")
+  Stdin.after(1s, "sq")
+  expect main() == 0 and LayoutFile.open("layout.txt").layout == known
+}
+
+test "a known layout that's missing, has a mistake or leaves a key out is refused by name" {
+  run_as_written()
+  table = plain_table.format(plain_table.standard())
+  name: Text = each("known.txt", "layout.txt")
+  reason = match each(0..4) {
+    0 => "no such file"
+    1 => {
+      Fs.files[name] = copy table.replace("qof", "kof").bytes
+      "line 18 of the layout: a cell isn't"
+    }
+    2 => {
+      Fs.files[name] = copy (table.lines()[..55].join("\n") + "\n").bytes
+      "no line for the key RAlt"
+    }
+    else => {
+      Fs.files[name] = [0xf9]
+      "UTF-8"
+    }
+  }
+
+  Env.arguments.push(name)
+  expect main() == 1 and Stdout.out.is_empty()
+  expect Log.lines.any(line => line.contains(name) and line.contains(reason))
 }
