@@ -7,6 +7,8 @@ import ./swaps { avoids_pins, keeps_pinned_keys }
 pub type App {
   // The layout is kept only inside its replay, so the figures can't be for some other layout.
   pub readonly replay: Frozen<Replay>,
+  // The layout that the team knows.
+  pub readonly known: Layout,
   pub readonly cursor: Cell = Cell { key: :q, layer: layers[0] },
   // The first of two cells that are to be exchanged.
   pub readonly marked: Cell? = none,
@@ -14,13 +16,17 @@ pub type App {
   pub readonly earlier_totals: Totals? = none,
   history: List<Frozen<Layout>> = [],
 }
-  // No edit changes the sample.
-  claim every method { @replay.texts() == (old @replay).texts() }
+  // No edit changes the sample, or the known layout.
+  claim every method {
+    @replay.texts() == (old @replay).texts() and @known == old @known
+  }
 
-pub fn App.new(layout: Layout, messages: [Text]) -> App {
-  claim result.replay.layout == layout and result.replay.texts() == messages
+pub fn App.new(layout: Layout, known: Layout, messages: [Text]) -> App {
+  claim result.replay.layout == layout
+    and result.known == known
+    and result.replay.texts() == messages
 
-  App { replay: Frozen.of(Replay(layout, messages)) }
+  App { replay: Frozen.of(Replay(layout, messages)), known }
 }
 
 // The cursor stops at the table's edges.

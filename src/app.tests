@@ -16,7 +16,7 @@ fn App.apply(edit self, step: Step) {
 }
 
 test "the figures follow every edit, and undo leads back to the start" (steps: List<Step>) {
-  var app = App(standard(), messages)
+  var app = App(standard(), standard(), messages)
   for step in steps {
     app.apply(step)
     expect app.replay.value == Replay(app.replay.layout, messages)
@@ -64,7 +64,7 @@ fn PlainSession.apply(edit self, step: Step) {
 
 test "each edit and undo does what it would to a plain table" {
   set_time_limit(120s)
-  var app = App(standard(), messages), rng = random.new(8)
+  var app = App(standard(), standard(), messages), rng = random.new(8)
   var plain = PlainSession { table: table_of(standard()), row: Int(Key.q) }
   for _ in 0..400 {
     move = Step.move(i8(rng.below(61) - 30), i8(rng.below(9) - 4))

@@ -45,6 +45,9 @@ pub data Cell { key: Key, layer: Layer }
 
 pub fn Cell.label(self) -> Text { "{@key.label} in {@layer.label()}" }
 
+// By key in the table's order, and then by layer.
+pub const all_cells: List<Cell> = Key.all.flat_map(key => layers.map(layer => Cell { key, layer }))
+
 type Row { is_pinned: Bool = false, actions: [[Action; 4]; 2] = [[:empty; 4]; 2] }
 
 pub type Layout { rows: [Row; key_count] }
@@ -54,6 +57,8 @@ pub fn Layout.blank() -> Layout { Layout { rows: [Row {}; key_count] } }
 pub fn Layout.action(self, key: Key, layer: Layer) -> Action {
   @rows[Int(key)].actions[Int(layer.language)][Int(layer.level)]
 }
+
+pub fn Layout.at(self, cell: Cell) -> Action { @action(cell.key, cell.layer) }
 
 pub fn Layout.assign(edit self, key: Key, layer: Layer, action: Action) {
   claim every at: Key, on: Layer {

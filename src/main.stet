@@ -52,7 +52,7 @@ fn load(options: Options) -> view.State {
   }
 
   file = LayoutFile.open(options.layout.path(), known)
-  view.State(file, sample.split_messages(io.read_text(options.sample.path())))
+  view.State(file, known, sample.split_messages(io.read_text(options.sample.path())))
 }
 
 fn print_unsaved_edits(state: view.State) {

@@ -19,8 +19,8 @@ pub fn Screen.new(layout: Layout, messages: [Text]) -> Screen {
   Screen.open(messages)
 }
 
-pub fn Screen.open(messages: [Text]) -> Screen {
-  Screen { state: view.State(LayoutFile.open("layout.txt"), messages) }
+pub fn Screen.open(messages: [Text], known: Layout = standard()) -> Screen {
+  Screen { state: view.State(LayoutFile.open("layout.txt", known), known, messages) }
 }
 
 pub fn standard_screen() -> Screen { Screen(standard(), ["qq \u{5d0}\n", "f"]) }

@@ -2,7 +2,9 @@
 import io
 import extra/term_ui as ui
 import ./app { App }
+import ./changes_page
 import ./impossible_page
+import ./layout { Layout }
 import ./layout_file { ChangedElsewhere, LayoutFile }
 import ./layout_page
 import ./messages_page
@@ -15,6 +17,7 @@ table Page   | shortcut: Char | title: Str {
   messages   | '2'            | "Messages"
   impossible | '3'            | "Impossible"
   swaps      | '4'            | "Swaps"
+  changes    | '5'            | "Changes"
 }
 
 type Alert = unsaved_at_quit | changed_elsewhere | save_failed(Text)
@@ -29,8 +32,8 @@ pub type State {
   alert: Alert? = none,
 }
 
-pub fn State.new(take file: LayoutFile, messages: [Text]) -> State {
-  State { app: App(file.layout, messages), file }
+pub fn State.new(take file: LayoutFile, known: Layout, messages: [Text]) -> State {
+  State { app: App(file.layout, known, messages), file }
 }
 
 pub fn State.has_unsaved_edits(self) -> Bool { not @file.holds(@app.replay.layout) }
@@ -60,6 +63,7 @@ pub fn show(edit state: State) {
     :messages => messages_page.show(state.app.replay, edit state.position)
     :impossible => impossible_page.show(state.app.replay)
     :swaps => swaps_page.show(edit state.app, edit state.selected_swap)
+    :changes => changes_page.show(state.app)
   }
 
   if ui.is_pressed(:char('u'), help: "undo") { state.app.undo() }

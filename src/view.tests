@@ -272,6 +272,7 @@ test "no keys at any size put a Hebrew character on the screen" (
     "2",
     "3",
     "4",
+    "5",
     "\r",
     "\x1b",
     "\x7f",
@@ -301,6 +302,7 @@ test "every page gives Hebrew by name" {
     ("2{down}", "because of: tav"),
     ("3", "tav 1 2 Q in he is out of reach"),
     ("4", "Q (bet)"),
+    ("5", "` in he+altgr (geresh to --)"),
   )
   layout = layout_of(["Q en bet", "W en dead-dagesh", "Q he tav"])
   var screen = Screen(layout, ["\u{5d1}\u{5bc}", "\u{5ea}"])
@@ -309,7 +311,7 @@ test "every page gives Hebrew by name" {
 }
 
 test "a failed save gives a Hebrew file name by its letters' names" {
-  var screen = Screen { state: State(LayoutFile.open("\u{5d0}\u{5d1}.txt"), []) }
+  var screen = Screen { state: State(LayoutFile.open("\u{5d0}\u{5d1}.txt"), standard(), []) }
   Fs.free_bytes = 0
   text = screen.press("s")
   expect text.contains("⟨alef bet⟩") and not has_hebrew(text)

@@ -1,0 +1,63 @@
+import io
+import random
+import system { FakeDisk }
+import ./board { Key }
+import ./layout { Action, Layout, layers }
+import ./plain_table { standard }
+import ./test_screen { Screen, down, right, standard_screen }
+
+with Fs, Disk, FileInfo, FileControl = FakeDisk.new()
+
+// The rows of the list, without its scroll bar.
+fn listed_in(text: Str) -> List<Text> {
+  text.lines().filter(line => line.contains(" to ")).map(line => "{line.cut_last(')').0})")
+}
+
+test "an edit is listed until it's undone, and a pin isn't a change" {
+  var screen = standard_screen()
+  expect screen.press("p5").lines()[1] == "Nothing has changed."
+  text = screen.press("1{right}\x7f5")
+  expect text.lines()[1] == "1 cell changed, on 1 key"
+  expect listed_in(text) == ["Q in en+shift (Q to --)"]
+  expect screen.press("u").lines()[1] == "Nothing has changed."
+}
+
+test "a saved edit is still a change, even if the known layout came from the same file" {
+  var known = standard()
+  known.assign(:j, layers[0], :character('e'))
+  io.save("layout.txt", plain_table.format(known))
+  var screen = Screen.open([], known)
+  expect screen.press("5").contains("Nothing has changed.")
+  expect screen.press("1{right}\x7fs5").contains(each("all saved", "1 cell changed, on 1 key"))
+}
+
+test "the list has just the cells that differ, in the table's order" {
+  var rng = random.new(11)
+  actions: List<Action> = [:empty, :shift, :character('e'), :character('\u{5d0}')]
+  for round in 0..20 {
+    var layout = standard(), expected = List<Text>()
+    for key in Key.all {
+      for layer in layers {
+        if rng.below(100) > round { continue }
+        held = names.of_action(layout.action(key, layer))
+        layout.assign(key, layer, actions[rng.below(actions.size)])
+        holds = names.of_action(layout.action(key, layer))
+        if held != holds {
+          expected.push("{key.label} in {layer.label()} ({held} to {holds})")
+        }
+      }
+    }
+
+    io.save("layout.txt", plain_table.format(layout))
+    var screen = Screen.open([])
+    screen.session.resize((80, 200))
+    expect listed_in(screen.press("5")) == expected
+  }
+}
+
+test "a long list scrolls to its end" {
+  var screen = Screen(Layout.blank(), [])
+  expect listed_in(screen.press("5"))[0] == "` in en (` to --)"
+  expect listed_in(screen.press(down))[0] == "` in en+shift (~ to --)"
+  expect listed_in(screen.press("\x1b[F")).last() == "RAlt in he+shift (AltGr to --)"
+}
