@@ -1,5 +1,6 @@
 // The designer's session, and what they can do in it. This module knows nothing about the screen.
 import ./board { Key, key_count }
+import ./changes { Comparison, compare }
 import ./layout { Action, Cell, Layout, Swap, layers }
 import ./replay { Replay, Totals }
 import ./swaps { avoids_pins, keeps_pinned_keys }
@@ -15,6 +16,9 @@ pub type App {
   // The totals before the last edit, if they were for the same messages.
   pub readonly earlier_totals: Totals? = none,
   history: List<Frozen<Layout>> = [],
+  // These take as long as an edit to work out, so that's left until they're asked for.
+  known_replay: Frozen<Replay>? = none,
+  comparison: Frozen<Comparison>? = none,
 }
   // No edit changes the sample, or the known layout.
   claim every method {
@@ -70,6 +74,15 @@ pub fn App.swap_keys(edit self, swap: Swap) {
   @change_to(@replay.layout.swapped(swap))
 }
 
+pub fn App.compare_with_known(edit self) -> Frozen<Comparison> {
+  if @comparison is some(comparison) { return comparison }
+  known = @known_replay else Frozen.of(Replay(@known, @replay.texts()))
+  comparison = Frozen.of(compare(known, @replay))
+  @known_replay = known
+  @comparison = comparison
+  comparison
+}
+
 pub fn App.undo(edit self) {
   if @history.pop() is some(layout) { @retype_on(layout.value) }
 }
@@ -87,4 +100,5 @@ fn App.retype_on(edit self, layout: Layout) {
   is_comparable = retyped.impossible_lines == @replay.impossible_lines
   @earlier_totals = if is_comparable { @replay.totals } else { none }
   @replay = Frozen.of(retyped)
+  @comparison = none
 }

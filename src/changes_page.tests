@@ -2,6 +2,7 @@ import io
 import random
 import system { FakeDisk }
 import ./board { Key }
+import ./helpers { layout_of, team_sample }
 import ./layout { Action, Layout, layers }
 import ./plain_table { standard }
 import ./test_screen { Screen, down, right, standard_screen }
@@ -60,4 +61,48 @@ test "a long list scrolls to its end" {
   expect listed_in(screen.press("5"))[0] == "` in en (` to --)"
   expect listed_in(screen.press(down))[0] == "` in en+shift (~ to --)"
   expect listed_in(screen.press("\x1b[F")).last() == "RAlt in he+shift (AltGr to --)"
+}
+
+test "a lost message and a gained one are left out of both layouts' figures" {
+  var layout = standard()
+  layout.assign(:quote, layers[2], :empty)
+  layout.assign(:g, layers[2], :character('\u{1f389}'))
+  var screen = Screen(layout, team_sample())
+  expect screen.press("").contains(each("Effort 3,000", "in 17 of 19 messages"))
+  expect screen.press("5").contains(
+    each(
+      "2 cells changed, on 2 keys",
+      "Effort 2,920 2,920",
+      """
+        in the 16 messages that both can type
+        Lost: 1 message, first on line 10
+        Gained: 1 message, first on line 17
+        """,
+    )
+  )
+}
+
+test "each figure is given for both layouts, and follows an edit and its undo" {
+  // The edit turns Caps 5 6 Caps F Caps 5 6 into Q F Q.
+  known = layout_of(["Caps en Switch", "Caps he Switch", "5 he dead-acute", "6 he e", "F en f"])
+  var screen = Screen.open(["éfé"], known)
+  expect screen.press("5").contains("Effort 40 40")
+  text = screen.press("1\ré\r5")
+  expect text.contains("""
+    Known Now
+    Effort 40 11
+    Strokes 8 3
+    Awkward 4 0
+    Switches 3 0
+    in the 1 message that both can type
+    """)
+  expect not text.contains("Lost") and not text.contains("Gained")
+  expect screen.press("u").contains("Effort 40 40")
+}
+
+test "lost messages are counted with commas, and their first line has none" {
+  var screen = Screen(standard(), List<Text>.filled(1500, "a") + List<Text>.filled(1200, "q"))
+  text = screen.press("\x7f5")
+  expect text.contains("in the 1,500 messages that both can type")
+  expect text.contains("Lost: 1,200 messages, first on line 1501") and not text.contains("Gained")
 }

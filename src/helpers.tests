@@ -1,6 +1,11 @@
 import ./board { Key, Stroke }
 import ./layout { Layout, layers }
 import ./names
+import ./sample
+
+const team_text: Str = embed "../example/team.txt"
+
+pub fn team_sample() -> List<Text> { sample.split_messages(team_text) }
 
 // Builds a layout from cells such as "F en+shift alef".
 pub fn layout_of(cells: [Str]) -> Layout {

@@ -15,6 +15,8 @@ pub type Outcome =
 
 pub data Message { text: Text, outcome: Outcome }
 
+pub fn Message.is_possible(self) -> Bool { @outcome is :typed(_) }
+
 // How many times each stroke was made in each language.
 pub type Usage = Map<(Language, Stroke), Int>
 

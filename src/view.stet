@@ -48,7 +48,7 @@ fn State.save(edit self, replaces_others_work: Bool = false) {
   }
 }
 
-// This runs several times for each key, so it changes the state only inside a handler.
+// This runs several times for each key, so outside a handler it changes only what's safe to repeat.
 pub fn show(edit state: State) {
   claim state.app.replay.texts() == (old state.app.replay).texts()
 
@@ -63,7 +63,7 @@ pub fn show(edit state: State) {
     :messages => messages_page.show(state.app.replay, edit state.position)
     :impossible => impossible_page.show(state.app.replay)
     :swaps => swaps_page.show(edit state.app, edit state.selected_swap)
-    :changes => changes_page.show(state.app)
+    :changes => changes_page.show(edit state.app)
   }
 
   if ui.is_pressed(:char('u'), help: "undo") { state.app.undo() }
