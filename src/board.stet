@@ -97,6 +97,14 @@ pub fn Stroke.keys(self) -> List<Key> {
   }
 }
 
+pub fn Stroke.uses(self, key: Key) -> Bool {
+  match @held {
+    :nothing => key == @key
+    :one(first) => key == first or key == @key
+    :two(first, second) => key == first or key == second or key == @key
+  }
+}
+
 pub fn Stroke.label(self) -> Text { @keys().map(key => key.label).join("+") }
 
 fn Stroke.has_finger_clash(self) -> Bool {

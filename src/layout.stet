@@ -82,13 +82,39 @@ pub fn Layout.set_pinned(edit self, key: Key, is_pinned: Bool) {
   @rows[Int(key)].is_pinned = is_pinned
 }
 
-// Two keys trade all that they do in one language.
+// The key has the same thing on this level in both languages, as it does for a digit or a capital.
+pub fn Layout.is_shared(self, key: Key, level: Level) -> Bool {
+  english = @action(key, Layer { language: :english, level })
+  english != :empty and english == @action(key, Layer { language: :hebrew, level })
+}
+
+// Two keys trade what they do in one language, but a shared cell goes wherever its English half
+// does.
 pub data Swap { language: Language, first: Key, second: Key }
 
+// Whether the swap's keys trade their cells on this layer.
+pub fn Layout.trades(self, swap: Swap, layer: Layer) -> Bool {
+  if @is_shared(swap.first, layer.level) or @is_shared(swap.second, layer.level) {
+    return swap.language is :english
+  }
+
+  layer.language == swap.language
+}
+
+// The key that would get what `key` has on this layer.
+pub fn Layout.destination(self, swap: Swap, key: Key, layer: Layer) -> Key {
+  if key == swap.first and @trades(swap, layer) { return swap.second }
+  if key == swap.second and @trades(swap, layer) { return swap.first }
+  key
+}
+
 pub fn Layout.swapped(self, swap: Swap) -> Layout {
-  (first, second, language) = (Int(swap.first), Int(swap.second), Int(swap.language))
-  var rows = @rows
-  rows[first].actions[language] = @rows[second].actions[language]
-  rows[second].actions[language] = @rows[first].actions[language]
-  Layout { rows }
+  var swapped = copy self
+  for layer in layers {
+    if not @trades(swap, layer) { continue }
+    swapped.assign(swap.first, layer, @action(swap.second, layer))
+    swapped.assign(swap.second, layer, @action(swap.first, layer))
+  }
+
+  swapped
 }

@@ -1,7 +1,9 @@
 // Suggests swaps of two keys that would make the sample easier to type.
 import ./board { Held, Key, Stroke }
-import ./layout { Language, Layer, Layout, Swap }
+import ./layout { Cell, Language, Layer, Layout, Swap, all_cells }
+import ./repertoire { Repertoire }
 import ./replay { Replay, Usage }
+import ./typing { level_held, uses_a_key_twice }
 
 const max_suggestions = 10
 
@@ -21,7 +23,7 @@ pub spec fn keeps_pinned_keys(before: Layout, after: Layout) -> Bool {
   }
 }
 
-// The best comes first. No two move the same key in the same language.
+// The best comes first. No two of one language share a key.
 pub fn suggest(replay: Replay) -> List<Suggestion> {
   claim every suggestion in result { avoids_pins(replay.layout, suggestion.swap) }
   claim result.size <= 10
@@ -29,7 +31,8 @@ pub fn suggest(replay: Replay) -> List<Suggestion> {
   var chosen = List<Suggestion>()
   for candidate in improvements(replay).sorted_by(found => -found.saving) {
     if chosen.size == max_suggestions { break }
-    if not chosen.any(earlier => overlap(earlier.swap, candidate.swap)) { chosen.push(candidate) }
+    if chosen.any(earlier => overlap(earlier.swap, candidate.swap)) { continue }
+    if keeps_reach(replay, candidate.swap) { chosen.push(candidate) }
   }
 
   chosen
@@ -52,7 +55,7 @@ fn improvements(replay: Replay) -> List<Suggestion> {
     for index, first in movable {
       for second in movable[index + 1..] {
         swap = Swap { language, first, second }
-        saving = saving_from(swap, replay.usage)
+        saving = saving_from(replay.layout, swap, replay.usage) else continue
         if saving > 0 { found.push(Suggestion { swap, saving }) }
       }
     }
@@ -61,29 +64,45 @@ fn improvements(replay: Replay) -> List<Suggestion> {
   found
 }
 
-fn saving_from(swap: Swap, usage: Usage) -> Int {
+// Returns none if one of the present strokes couldn't follow its keys.
+fn saving_from(layout: Layout, swap: Swap, usage: Usage) -> Int? {
   var saving = 0
   for (language, stroke), count in usage {
-    if language != swap.language { continue }
-    moved = moved_stroke(swap, stroke)
-    if moved != stroke { saving += count * (stroke.effort() - moved.effort()) }
+    if not stroke.uses(swap.first) and not stroke.uses(swap.second) { continue }
+    moved = moved_stroke(layout, swap, language, stroke)
+    if uses_a_key_twice(moved) { return none }
+    saving += count * (stroke.effort() - moved.effort())
   }
 
   saving
 }
 
-fn moved_stroke(swap: Swap, stroke: Stroke) -> Stroke {
+// Each of the stroke's keys is pressed on its own layer, which the swap may or may not trade.
+fn moved_stroke(layout: Layout, swap: Swap, language: Language, stroke: Stroke) -> Stroke {
   held: Held = match stroke.held {
     :nothing => :nothing
-    :one(key) => :one(moved_key(swap, key))
-    :two(first, second) => :two(moved_key(swap, first), moved_key(swap, second))
+    :one(key) => :one(moved_key(layout, swap, language, :nothing, key))
+    :two(first, second) => :two(
+      moved_key(layout, swap, language, :nothing, first),
+      moved_key(layout, swap, language, :one(first), second),
+    )
   }
 
-  Stroke { held, key: moved_key(swap, stroke.key) }
+  Stroke { held, key: moved_key(layout, swap, language, stroke.held, stroke.key) }
 }
 
-fn moved_key(swap: Swap, key: Key) -> Key {
-  if key == swap.first { swap.second } else if key == swap.second { swap.first } else { key }
+fn moved_key(layout: Layout, swap: Swap, language: Language, held: Held, key: Key) -> Key {
+  level = level_held(layout, language, held) else panic("a stroke that was made holds modifiers")
+  layout.destination(swap, key, Layer { language, level })
+}
+
+// Whatever is in the table would be available after the swap just if it is now.
+fn keeps_reach(replay: Replay, swap: Swap) -> Bool {
+  reachable = Repertoire(replay.layout.swapped(swap)).reachable_cells()
+  all_cells.all(cell => {
+    moved = Cell { ..cell, key: replay.layout.destination(swap, cell.key, cell.layer) }
+    replay.layout.at(cell) is :empty or replay.reachable.has(cell) == reachable.has(moved)
+  })
 }
 
 fn overlap(a: Swap, b: Swap) -> Bool {

@@ -3,6 +3,7 @@ import ./helpers { layout_of }
 import ./layout { layers }
 import ./model
 import ./plain_table { standard }
+import ./swap_model
 
 test "the commonest character goes to the easiest key that isn't pinned" {
   var layout = layout_of(["= en a", "= en+shift A", "= he alef", "Q en b", "R en c"])
@@ -47,47 +48,13 @@ test "a suggestion saves what it promised, loses no message and leaves pinned ke
   expect tried_count > 100
 }
 
-// What the present sequences would save, a stroke at a time. Caps has to be the only switch.
-fn plain_saving(replay: Replay, swap: Swap) -> Int {
-  var saving = 0
-  for message in replay.messages {
-    :typed(sequence) = message.outcome else continue
-    var is_affected = swap.language == sequence.start
-    for stroke in sequence.strokes {
-      if is_affected { saving += stroke.effort() - followed(swap, stroke).effort() }
-      if stroke.key is :caps { is_affected = not is_affected }
-    }
-  }
-
-  saving
-}
-
-fn followed(swap: Swap, stroke: Stroke) -> Stroke {
-  pair = [swap.first, swap.second]
-  match stroke.keys().map(key => if pair.find(key) is some(at) { pair[1 - at] } else { key }) {
-    [key] => Stroke { key }
-    [first, key] => Stroke { held: :one(first), key }
-    [first, second, key] => Stroke { held: :two(first, second), key }
-    else => panic("a stroke has one to three keys")
-  }
-}
-
 // Takes the best swap that's left, up to ten times, and rules out those that share a key with it.
 fn plain_suggestions(replay: Replay) -> List<Suggestion> {
-  var left = List<Suggestion>(), chosen = List<Suggestion>()
-  free = Key.all.filter(key => not replay.layout.is_pinned(key))
-  for language in Language.all {
-    for first in free {
-      for second in free.filter(key => Int(key) > Int(first)) {
-        swap = Swap { language, first, second }
-        left.push(Suggestion { swap, saving: plain_saving(replay, swap) })
-      }
-    }
-  }
-
+  var left = swap_model.savings(replay).map(((swap, saving)) => Suggestion { swap, saving })
+  var chosen = List<Suggestion>()
   while chosen.size < 10 and left.find_min_by(next => -next.saving) is some(at) {
-    best = copy left[at]
-    if best.saving <= 0 { break }
+    best = left.remove(at)
+    if not swap_model.keeps_reach(replay, best.swap) { continue }
     chosen.push(best)
     for key in [best.swap.first, best.swap.second] {
       left.retain(next => {
@@ -112,4 +79,34 @@ test "the suggestions are the ten best that share no key" {
   }
 
   expect sizes.has(10) and sizes.any(size => 0 < size < 10)
+}
+
+test "with shared cells and free modifiers, swaps follow the model and do no harm" {
+  set_time_limit(120s)
+  var rng = random.new(13), tried_count = 0, refused_count = 0
+  for _ in 0..1500 {
+    before = Replay(swap_model.random_layout(edit rng), model.random_sample(edit rng))
+    suggestions = suggest(before)
+    expect suggestions == plain_suggestions(before)
+    for suggestion in suggestions {
+      tried_count += 1
+      after = Replay(before.layout.swapped(suggestion.swap), before.texts())
+      expect after.layout == swap_model.swapped(before.layout, suggestion.swap)
+      expect before.totals.effort - after.totals.effort >= suggestion.saving > 0
+      expect swap_model.is_harmless(before, after)
+    }
+
+    refused_count += swap_model.savings(before).count(((swap, _)) => not keeps_reach(before, swap))
+  }
+
+  expect tried_count > 500 and refused_count > 50
+}
+
+// The shared x stays on its key when the Hebrew Shift moves from = to F.
+test "a swap is refused if it would change whether an unused cell is available" {
+  key: Str = each("F", "=", "Q")
+  cells: List<Str> = ["Caps en Switch", "= he Shift", "J he+shift alef", "Q en Shift", "W en Shift"]
+  var layout = layout_of(cells + ["{key} en+shift x", "{key} he+shift x"])
+  for other in Key.all { layout.set_pinned(other, not other is :equals | :f) }
+  expect suggest(Replay(layout, ["\u{5d0}"])).size == if key == "Q" { 1 } else { 0 }
 }

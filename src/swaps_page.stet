@@ -4,7 +4,7 @@ import extra/term_ui as ui
 import ./app { App }
 import ./board { Key }
 import ./figures
-import ./layout { Language, Layer, Layout, Level }
+import ./layout { Layout, Swap, layers }
 import ./names
 import ./styles
 import ./swaps { Suggestion, keeps_pinned_keys, suggest }
@@ -37,14 +37,20 @@ fn describe(layout: Layout, suggestion: Suggestion) -> Text {
   swap = suggestion.swap
   columns(
     swap.language.label,
-    describe_key(layout, swap.language, swap.first),
-    describe_key(layout, swap.language, swap.second),
+    describe_key(layout, swap, swap.first),
+    describe_key(layout, swap, swap.second),
     suggestion.saving.with_commas(),
   )
 }
 
-fn describe_key(layout: Layout, language: Language, key: Key) -> Text {
-  actions = Level.all.map(level => layout.action(key, Layer { language, level }))
+// Lists what would leave the key, with a shared thing just once.
+fn describe_key(layout: Layout, swap: Swap, key: Key) -> Text {
+  moving = layers.filter(layer => {
+    is_repeat = layer.language is :hebrew and layout.is_shared(key, layer.level)
+    layout.trades(swap, layer) and not is_repeat
+  })
+
+  actions = moving.map(layer => layout.action(key, layer))
   assigned = actions.filter(action => action != :empty).map(action => names.of_action(action))
   "{key.label} ({if assigned.is_empty() { "empty" } else { assigned.join(" ") }})"
 }

@@ -1,7 +1,9 @@
 import system { FakeDisk }
-import ./helpers { layout_of }
+import ./board { Key }
+import ./helpers { layout_of, team_sample }
+import ./layout { layers }
 import ./plain_table { standard }
-import ./test_screen { Screen, down, standard_screen }
+import ./test_screen { Screen, down, right, standard_screen }
 
 with Fs, Disk, FileInfo, FileControl = FakeDisk.new()
 
@@ -10,7 +12,7 @@ test "a suggested swap can be taken, and isn't offered once its key is pinned" {
   expect screen.press("4").contains("English Q (q Q) D (d D) 8")
   expect screen.press("\r").contains("Effort 24 (-8)")
   text = screen.press("u1p4")
-  expect text.contains("Hebrew T (alef T) D (gimel D) 2") and not text.contains("(q Q)")
+  expect text.contains("Hebrew T (alef) D (gimel) 2") and not text.contains("(q Q)")
 }
 
 // Every other key is pinned, which leaves two easy keys and two hard ones.
@@ -50,4 +52,73 @@ test "with nothing to suggest, Enter does nothing" {
   var screen = Screen(standard(), ["f"])
   expect screen.press("4\r").contains("No swap of unpinned keys")
   expect screen.state.app.replay.layout == standard()
+}
+
+fn suggestions_in(text: Str) -> List<Text> {
+  rows = text.lines().filter(line => line.words().first() is some("English" | "Hebrew"))
+  rows.map(row => "{row}")
+}
+
+// The key's cells on all eight layers.
+fn row_of(screen: Screen, key: Key) -> Text {
+  layers.map(layer => names.of_action(screen.state.app.replay.layout.action(key, layer))).join(" ")
+}
+
+fn standard_with_free(keys: [Key]) -> Layout {
+  var layout = standard()
+  for key in Key.all { layout.set_pinned(key, not keys.has(key)) }
+  layout
+}
+
+test "an English swap takes the capitals along in Hebrew" {
+  var screen = Screen(standard(), team_sample())
+  expect screen.press("5").contains("Nothing has changed.")
+  expect suggestions_in(screen.press("4"))[0] == "English E (e E) J (j J) 96"
+  text = screen.press("\r5")
+  expect row_of(screen, :e) == "j J -- -- qof J qamats --"
+  expect row_of(screen, :j) == "e E -- -- het E hiriq --"
+  expect text.contains(
+    each(
+      "6 cells changed, on 2 keys",
+      "Effort 3,101 3,005",
+      "in the 17 messages that both can type",
+      """
+        ─
+        E in en (e to j)
+        E in en+shift (E to J)
+        E in he+shift (E to J)
+        J in en (j to e)
+        J in en+shift (J to E)
+        J in he+shift (J to E)
+        """,
+    )
+  )
+  expect screen.press("u").contains("Nothing has changed.")
+}
+
+test "a Hebrew swap leaves the capitals where they are" {
+  var screen = Screen(standard_with_free([:u, :f]), ["\u{5d5}".repeat(4) + "\n"])
+  expect suggestions_in(screen.press("4")) == ["Hebrew U (vav holam) F (kaf) 8"]
+  expect screen.press("\r5").contains(each("4 cells changed", "Effort 24 16"))
+  expect row_of(screen, :u) == "u U -- -- kaf U -- --"
+  expect row_of(screen, :f) == "f F -- -- vav F holam --"
+}
+
+test "a digit moves in both languages, and the Hebrew letter in its way moves too" {
+  var screen = Screen(standard_with_free([:four, :d]), ["44\n"])
+  expect suggestions_in(screen.press("4")) == ["English 4 (4 $ shekel) D (d D gimel) 8"]
+  expect screen.press("\r5").contains("12 cells changed")
+  expect row_of(screen, :d) == "4 $ shekel -- 4 $ shekel --"
+  expect row_of(screen, :four) == "d D -- -- gimel D -- --"
+}
+
+test "a modifier isn't moved to a key that would have to be held to reach its own cell" {
+  var layout = standard_with_free([:f, :right_alt])
+  layout.assign(:right_alt, layers[0], :empty)
+  var screen = Screen(layout, ["\u{5d0}\u{5b8}\n"])
+  expect suggestions_in(screen.press("4")) == ["Hebrew F (kaf) RAlt (AltGr) 2"]
+
+  _ = screen.press("1{down.repeat(17)}{right.repeat(2)}\r€\r{right.repeat(4)}\r€\r")
+  expect row_of(screen, :f) == "f F € -- kaf F € --"
+  expect screen.press("4").contains("No swap of unpinned keys")
 }

@@ -24,7 +24,7 @@ table level_after(level: Level, held: Action) -> Level? {
   _      | _      => none
 }
 
-fn uses_a_key_twice(stroke: Stroke) -> Bool {
+pub fn uses_a_key_twice(stroke: Stroke) -> Bool {
   match stroke.held {
     :nothing => false
     :one(first) => first == stroke.key
