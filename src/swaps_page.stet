@@ -1,5 +1,4 @@
 // The page that suggests swaps, and applies the one that's chosen.
-import unicode
 import extra/term_ui as ui
 import ./app { App }
 import ./board { Key }
@@ -8,6 +7,10 @@ import ./layout { Layout, Swap, layers }
 import ./names
 import ./styles
 import ./swaps { Suggestion, keeps_pinned_keys, suggest }
+
+const row_width = 78
+const language_width = 9
+const key_width = 26
 
 pub fn show(edit app: App, edit selected: Size) {
   claim keeps_pinned_keys(old app.replay.layout, app.replay.layout)
@@ -21,7 +24,7 @@ pub fn show(edit app: App, edit selected: Size) {
   }
 
   selected = ui.list("swaps", suggestions.size, selected, index => {
-    ui.label(describe(app.replay.layout, suggestions[index]))
+    show_suggestion(app.replay.layout, suggestions[index])
   })
 
   ui.separator()
@@ -33,14 +36,17 @@ pub fn show(edit app: App, edit selected: Size) {
   }
 }
 
-fn describe(layout: Layout, suggestion: Suggestion) -> Text {
+// A row that's too long even without its padding wraps, so that all that would move is listed.
+fn show_suggestion(layout: Layout, suggestion: Suggestion) {
   swap = suggestion.swap
-  columns(
+  row = columns(
     swap.language.label,
     describe_key(layout, swap, swap.first),
     describe_key(layout, swap, swap.second),
     suggestion.saving.with_commas(),
   )
+
+  if row.char_count() > row_width { ui.text(row) } else { ui.label(row) }
 }
 
 // Lists what would leave the key, with a shared thing just once.
@@ -55,6 +61,9 @@ fn describe_key(layout: Layout, swap: Swap, key: Key) -> Text {
   "{key.label} ({if assigned.is_empty() { "empty" } else { assigned.join(" ") }})"
 }
 
+// A long list takes what room the other columns can spare.
 fn columns(language: Str, first: Str, second: Str, saving: Str) -> Text {
-  "{language.pad_end(9)} {unicode.fit(first, 26)} {unicode.fit(second, 26)} {saving.pad_start(14)}"
+  room = row_width - language_width - saving.size - 3
+  keys = "{first.pad_end(min(key_width, room - second.char_count()))} {second}"
+  "{language.pad_end(language_width)} {keys.pad_end(room + 1)} {saving}"
 }

@@ -122,3 +122,19 @@ test "a modifier isn't moved to a key that would have to be held to reach its ow
   expect row_of(screen, :f) == "f F € -- kaf F € --"
   expect screen.press("4").contains("No swap of unpinned keys")
 }
+
+test "a long list of what would move is given whole, on a second row if need be" {
+  var layout = standard_with_free([:four, :backtick])
+  var screen = Screen(layout, ["```"])
+  expect suggestions_in(screen.press("4"))
+    == ["English ` (` ~ dead-grave ; geresh) 4 (4 $ shekel) 12"]
+
+  for column in [3, 7] { layout.assign(:four, layers[column], :character('\u{fb43}')) }
+  layout.assign(:backtick, layers[3], :accent('\u{5bc}'))
+  screen = Screen(layout, ["```"])
+  expect screen.press("4")
+    .replace("\n", " ")
+    .contains(
+      "English ` (` ~ dead-grave dead-dagesh ; geresh) 4 (4 $ shekel final-pe-with-dagesh) 12"
+    )
+}
