@@ -29,7 +29,7 @@ pub fn suggest(replay: Replay) -> List<Suggestion> {
   claim result.size <= 10
 
   var chosen = List<Suggestion>()
-  for candidate in improvements(replay).sorted_by(found => -found.saving) {
+  for candidate in improvements(replay) {
     if chosen.size == max_suggestions { break }
     if chosen.any(earlier => overlap(earlier.swap, candidate.swap)) { continue }
     if keeps_reach(replay, candidate.swap) { chosen.push(candidate) }
@@ -46,7 +46,8 @@ pub proof fn pinned_keys_stay(replay: Replay, suggestion: Suggestion, key: Key, 
   }
 }
 
-fn improvements(replay: Replay) -> List<Suggestion> {
+// The best comes first. `keeps_reach` is slow, so that's left for those that would be chosen.
+pub fn improvements(replay: Replay) -> List<Suggestion> {
   claim every suggestion in result { avoids_pins(replay.layout, suggestion.swap) }
 
   movable = Key.all.filter(key => not replay.layout.is_pinned(key))
@@ -61,7 +62,7 @@ fn improvements(replay: Replay) -> List<Suggestion> {
     }
   }
 
-  found
+  found.sorted_by(suggestion => -suggestion.saving)
 }
 
 // Returns none if one of the present strokes couldn't follow its keys.
@@ -97,7 +98,7 @@ fn moved_key(layout: Layout, swap: Swap, language: Language, held: Held, key: Ke
 }
 
 // Whatever is in the table would be available after the swap just if it is now.
-fn keeps_reach(replay: Replay, swap: Swap) -> Bool {
+pub fn keeps_reach(replay: Replay, swap: Swap) -> Bool {
   reachable = Repertoire(replay.layout.swapped(swap)).reachable_cells()
   all_cells.all(cell => {
     moved = Cell { ..cell, key: replay.layout.destination(swap, cell.key, cell.layer) }
