@@ -2,6 +2,7 @@
 import ./board { Key, key_count }
 import ./changes { Comparison, compare }
 import ./layout { Action, Cell, Layout, Swap, layers }
+import ./plans { plan }
 import ./replay { Replay, Totals }
 import ./swaps { avoids_pins, keeps_pinned_keys }
 
@@ -74,6 +75,16 @@ pub fn App.swap_keys(edit self, swap: Swap) {
   @change_to(@replay.layout.swapped(swap))
 }
 
+// The whole plan is one edit. Returns false, and changes nothing, if no swap fits.
+pub fn App.make_plan(edit self, max_changed: Int) -> Bool {
+  claim keeps_pinned_keys(old @replay.layout, @replay.layout)
+
+  planned = plan(@replay, @known, max_changed) else return false
+  @history.push(Frozen.of(@replay.layout))
+  @adopt(planned)
+  true
+}
+
 pub fn App.compare_with_known(edit self) -> Frozen<Comparison> {
   if @comparison is some(comparison) { return comparison }
   known = @known_replay else Frozen.of(Replay(@known, @replay.texts()))
@@ -93,9 +104,9 @@ fn App.change_to(edit self, layout: Layout) {
   @retype_on(layout)
 }
 
-fn App.retype_on(edit self, layout: Layout) {
-  retyped = Replay(layout, @replay.texts())
+fn App.retype_on(edit self, layout: Layout) { @adopt(Replay(layout, @replay.texts())) }
 
+fn App.adopt(edit self, take retyped: Replay) {
   // Otherwise an edit that made messages impossible would seem to save effort.
   is_comparable = retyped.impossible_lines == @replay.impossible_lines
   @earlier_totals = if is_comparable { @replay.totals } else { none }

@@ -2,15 +2,13 @@
 import extra/term_ui as ui
 import ./app { App }
 import ./board { Key }
+import ./draft { Draft }
 import ./figures
 import ./grid
 import ./names
 import ./styles
 
 const page_rows = 10
-
-// What's been typed so far in the dialog that assigns a cell.
-pub type Draft { text: Text = "", was_refused: Bool = false }
 
 pub fn show(edit app: App, edit draft: Draft?, absent_keys: [Key]) {
   show_absent(absent_keys)
@@ -75,9 +73,7 @@ fn ask_for_action(edit app: App, edit draft: Draft) -> Bool {
       }
     }
 
-    // A Hebrew character turns into its name as it's typed.
-    draft.text = draft.text.char_list().map(char => names.of_char(char)).join("")
-    if ui.has_changed("text", draft.text) { draft.was_refused = false }
+    draft.follow_typing()
     show_hints(draft)
     if ui.is_pressed(:escape, help: "cancel") { is_done = true }
   })

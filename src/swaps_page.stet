@@ -1,7 +1,9 @@
-// The page that suggests swaps, and applies the one that's chosen.
+// The page that suggests swaps, and applies the one that's chosen, or a whole plan.
 import extra/term_ui as ui
 import ./app { App }
 import ./board { Key }
+import ./changes { changed_cells }
+import ./draft { Draft }
 import ./figures
 import ./layout { Layout, Swap, layers }
 import ./names
@@ -12,8 +14,16 @@ const row_width = 78
 const language_width = 9
 const key_width = 26
 
-pub fn show(edit app: App, edit selected: Size) {
+// `draft` is the limit for a plan, while that's being asked for.
+pub data State { selected: Size = 0, draft: Draft? = none, no_swap_fits: Bool = false }
+
+pub fn show(edit app: App, edit state: State) {
   claim keeps_pinned_keys(old app.replay.layout, app.replay.layout)
+
+  ui.intercept_keys(_ => {
+    state.no_swap_fits = false
+    false
+  })
 
   // These are worked out for every frame, so that they can't be older than a pin.
   suggestions = suggest(app.replay)
@@ -23,17 +33,62 @@ pub fn show(edit app: App, edit selected: Size) {
     ui.label(columns("Language", "Swap", "With", "Saves at least"), style: styles.heading)
   }
 
-  selected = ui.list("swaps", suggestions.size, selected, index => {
+  state.selected = ui.list("swaps", suggestions.size, state.selected, index => {
     show_suggestion(app.replay.layout, suggestions[index])
   })
 
+  if state.no_swap_fits { ui.label("No swap fits.", style: styles.notice) }
   ui.separator()
   figures.show(app)
 
-  if suggestions.get(selected) is some(chosen) and ui.is_pressed(:enter, help: "swap") {
+  if suggestions.get(state.selected) is some(chosen) and ui.is_pressed(:enter, help: "swap") {
     app.swap_keys(chosen.swap)
-    selected = 0
+    state.selected = 0
   }
+
+  if ui.is_pressed(:char('a'), help: "plan") { state.draft = Draft {} }
+  edit draft = state.draft else return
+  match ask_for_limit(app, edit draft) {
+    :waiting => {}
+    :canceled => state.draft = none
+    :limit(max_changed) => {
+      has_planned = app.make_plan(max_changed)
+      state = if has_planned {
+        State {}
+      } else {
+        State { ..state, draft: none, no_swap_fits: true }
+      }
+    }
+  }
+}
+
+type Answer = waiting | canceled | limit(Size)
+
+fn ask_for_limit(app: App, edit draft: Draft) -> Answer {
+  var answer = Answer.waiting
+  ui.dialog("plan", "Make a plan", width: :fixed(64), () => {
+    ui.text("What's the most cells that may be changed?")
+    if ui.text_input("limit", edit draft.text) {
+      // A number that's too large to hold allows every cell, as the largest one does.
+      match draft.text.bytes.parse_size_clamped() {
+        some(limit) => answer = :limit(limit)
+        none => draft.was_refused = true
+      }
+    }
+
+    draft.follow_typing()
+    if draft.was_refused {
+      ui.label("That isn't a whole number.", style: styles.bad)
+    } else {
+      count = changed_cells(app.known, app.replay.layout).size.with_commas()
+      ui.label("Your earlier edits count too: {count} so far.", style: styles.muted)
+    }
+
+    if ui.is_pressed(:escape, help: "cancel") { answer = :canceled }
+    ui.key_help()
+  })
+
+  answer
 }
 
 // A row that's too long even without its padding wraps, so that all that would move is listed.

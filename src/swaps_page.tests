@@ -138,3 +138,55 @@ test "a long list of what would move is given whole, on a second row if need be"
       "English ` (` ~ dead-grave dead-dagesh ; geresh) 4 (4 $ shekel final-pe-with-dagesh) 12"
     )
 }
+
+fn english_of(screen: Screen, keys: [Key]) -> Text {
+  keys.map(key => names.of_action(screen.state.app.replay.layout.action(key, layers[0]))).join("")
+}
+
+test "if no swap fits, the page says so until the next key, and there's nothing to undo" {
+  var screen = Screen(standard(), team_sample())
+  text = screen.press("p4a{each(0, 1)}\r")
+  expect text.contains("No swap fits.") and not text.contains("Make a plan")
+  expect screen.press("").contains("No swap fits.")
+  expect changed_cells(standard(), screen.state.app.replay.layout) == []
+  expect not screen.press("u").contains("No swap fits.")
+  expect screen.state.app.replay.layout == standard()
+}
+
+test "a plan for six cells is the best swap" {
+  var screen = Screen(standard(), team_sample())
+  expect not screen.press("4a6\r").contains("No swap fits.")
+  expect screen.state.app.replay.layout
+    == standard().swapped(Swap { language: :english, first: :e, second: :j })
+}
+
+test "the change in the totals is for the whole plan" {
+  var screen = Screen(standard(), team_sample())
+  expect screen.press("4a12\r").contains("Effort 2,931 (-170)")
+  expect screen.press("5").contains("12 cells changed, on 4 keys")
+  expect english_of(screen, [:e, :o, :j, :k]) == "kjeo"
+}
+
+test "one u undoes a whole plan, whose limit may be of any size" {
+  var screen = Screen(standard(), team_sample())
+  expect screen.press("4a{each("440", "9".repeat(30))}\r").contains("No swap of unpinned keys")
+  expect screen.state.app.replay.totals.effort < 2550
+  expect screen.press("u").contains("Effort 3,101") and screen.state.app.replay.layout == standard()
+}
+
+test "earlier edits count toward a plan's limit" {
+  var screen = Screen(standard(), team_sample())
+  expect screen.press("4\ra").contains("6 so far")
+  expect screen.press("6\r").contains(each("No swap fits.", "Effort 3,005 (-96)"))
+  expect screen.press("a12\r").contains("Effort 2,931 (-74)")
+}
+
+test "a limit that isn't a whole number is refused, and Escape cancels" {
+  var screen = Screen(standard(), team_sample())
+  typed = each("-1", "ten", "", "6.5", "6x", "+6", "qus")
+  expect screen.press("4a{typed}\r").contains("That isn't a whole number.")
+  text = screen.press("\x1b")
+  expect not text.contains("Make a plan") and not text.contains("No swap fits.")
+  expect screen.state.app.replay.layout == standard() and not screen.session.has_quit()
+  expect screen.press("a6\r").contains("Effort 3,005")
+}

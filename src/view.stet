@@ -3,6 +3,7 @@ import io
 import extra/term_ui as ui
 import ./app { App }
 import ./changes_page
+import ./draft { Draft }
 import ./impossible_page
 import ./layout { Layout }
 import ./layout_file { ChangedElsewhere, LayoutFile }
@@ -26,9 +27,9 @@ pub type State {
   pub readonly app: App,
   file: LayoutFile,
   page: Page = :layout,
-  draft: layout_page.Draft? = none,
+  draft: Draft? = none,
   position: messages_page.Position = messages_page.Position {},
-  selected_swap: Size = 0,
+  swaps: swaps_page.State = swaps_page.State {},
   alert: Alert? = none,
 }
 
@@ -62,7 +63,7 @@ pub fn show(edit state: State) {
     :layout => layout_page.show(edit state.app, edit state.draft, state.file.absent_keys)
     :messages => messages_page.show(state.app.replay, edit state.position)
     :impossible => impossible_page.show(state.app.replay)
-    :swaps => swaps_page.show(edit state.app, edit state.selected_swap)
+    :swaps => swaps_page.show(edit state.app, edit state.swaps)
     :changes => changes_page.show(edit state.app)
   }
 

@@ -276,6 +276,7 @@ test "no keys at any size put a Hebrew character on the screen" (
     "\r",
     "\x1b",
     "\x7f",
+    "a",
     "x",
     "p",
     "u",
@@ -302,6 +303,7 @@ test "every page gives Hebrew by name" {
     ("2{down}", "because of: tav"),
     ("3", "tav 1 2 Q in he is out of reach"),
     ("4", "Q (bet)"),
+    ("4a\u{5d0}", "alef"),
     ("5", "` in he+altgr (geresh to --)"),
   )
   layout = layout_of(["Q en bet", "W en dead-dagesh", "Q he tav"])
