@@ -3,6 +3,7 @@ import random
 import system { FakeDisk }
 import ./board { Key }
 import ./helpers { layout_of, team_sample }
+import ./known_file
 import ./layout { Action, Layout, layers }
 import ./plain_table { standard }
 import ./test_screen { Screen, down, right, standard_screen }
@@ -105,4 +106,19 @@ test "lost messages are counted with commas, and their first line has none" {
   text = screen.press("\x7f5")
   expect text.contains("in the 1,500 messages that both can type")
   expect text.contains("Lost: 1,200 messages, first on line 1501") and not text.contains("Gained")
+}
+
+test "a saved layout can be the known one, for a new layout or for itself" {
+  var screen = Screen(standard(), team_sample())
+  expect screen.press("4\rs").contains("all saved")
+  io.rename("layout.txt", "mine.txt")
+  known = known_file.load("mine.txt")
+  screen = Screen.open(team_sample(), known)
+  expect screen.press("").contains(each("new layout", "Effort 3,005"))
+  expect screen.state.app.replay.layout.action(:j, layers[0]) == :character('e')
+  expect screen.press("5").contains("Nothing has changed.")
+
+  io.rename("mine.txt", "layout.txt")
+  screen = Screen.open(team_sample(), known_file.load("layout.txt"))
+  expect screen.press("{right}\x7fs5").contains(each("all saved", "1 cell changed, on 1 key"))
 }

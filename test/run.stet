@@ -16,7 +16,7 @@ fn wait_for(terminal: net.Conn, edit screen: tui.Pane, text: Str) {
   }
 }
 
-fn start() -> exec.Child {
+fn start(has_known: Bool = false) -> exec.Child {
   program = settings.program("PROGRAM") else panic("PROGRAM isn't set")
   options = exec.Start {
     input: :terminal,
@@ -26,8 +26,13 @@ fn start() -> exec.Child {
     input_permit: exec.any_input(),
   }
 
-  :started(child) =
-    exec.start("{program} layout.txt sample.txt", options) else panic("it didn't start")
+  started = if has_known {
+    exec.start("{program} layout.txt sample.txt layout.txt", options)
+  } else {
+    exec.start("{program} layout.txt sample.txt", options)
+  }
+
+  :started(child) = take started else panic("it didn't start")
   child
 }
 
@@ -63,6 +68,26 @@ fn edit_and_save() {
   if not saved.contains("Q no alef Q") { panic("the edit wasn't saved") }
 }
 
+// The file that's being edited is also the known layout, which stays as it was at the start.
+fn plan_and_save() {
+  child = start(has_known: true)
+  terminal = Exec.stream(child, :input) else panic("it has no terminal")
+  var screen = tui.Pane.new(80, 24, 0)
+  wait_for(terminal, edit screen, "Impossible: q")
+  terminal.add("5".bytes)
+  wait_for(terminal, edit screen, "Nothing has changed.")
+  terminal.add("4a2\r".bytes)
+  wait_for(terminal, edit screen, "unsaved edits")
+  terminal.add("s5".bytes)
+  wait_for(terminal, edit screen, "all saved")
+  wait_for(terminal, edit screen, "2 cells changed, on 2 keys")
+  wait_for(terminal, edit screen, "in the 50,000 messages that both can type")
+  terminal.add("q".bytes)
+
+  _ = read_to_end(terminal)
+  if not exec.wait_for_end(child) is :exited(0) { panic("it didn't end cleanly") }
+}
+
 // Each p retypes the sample. The pause makes that as slow as a far larger sample would.
 fn stop_while_busy() {
   child = start()
@@ -87,4 +112,5 @@ fn main() {
   io.save("sample.txt", mixed + "\u{5db}\u{5df}\n".repeat(50_000))
   stop_while_busy()
   edit_and_save()
+  plan_and_save()
 }
