@@ -4,7 +4,7 @@ import ./changes { Comparison, compare }
 import ./layout { Action, Cell, Layout, Swap, layers }
 import ./plans { plan }
 import ./replay { Replay, Totals }
-import ./swaps { avoids_pins, keeps_pinned_keys }
+import ./swaps { Suggestion, avoids_pins, keeps_pinned_keys, suggest }
 
 pub type App {
   // The layout is kept only inside its replay, so the figures can't be for some other layout.
@@ -17,7 +17,8 @@ pub type App {
   // The totals before the last edit, if they were for the same messages.
   pub readonly earlier_totals: Totals? = none,
   history: List<Frozen<Layout>> = [],
-  // These take as long as an edit to work out, so that's left until they're asked for.
+  // These are too slow to work out for every edit or frame, so they're kept once they're asked for.
+  suggestions: List<Suggestion>? = none,
   known_replay: Frozen<Replay>? = none,
   comparison: Frozen<Comparison>? = none,
 }
@@ -68,6 +69,13 @@ pub fn App.mark_or_exchange(edit self) {
 
 pub fn App.unmark(edit self) { @marked = none }
 
+pub fn App.suggest_swaps(edit self) -> List<Suggestion> {
+  if @suggestions is some(suggestions) { return suggestions }
+  suggestions = suggest(@replay)
+  @suggestions = suggestions
+  suggestions
+}
+
 pub fn App.swap_keys(edit self, swap: Swap) {
   proved require avoids_pins(@replay.layout, swap)
   claim keeps_pinned_keys(old @replay.layout, @replay.layout)
@@ -111,5 +119,6 @@ fn App.adopt(edit self, take retyped: Replay) {
   is_comparable = retyped.impossible_lines == @replay.impossible_lines
   @earlier_totals = if is_comparable { @replay.totals } else { none }
   @replay = Frozen.of(retyped)
+  @suggestions = none
   @comparison = none
 }

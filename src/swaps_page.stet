@@ -8,7 +8,7 @@ import ./figures
 import ./layout { Layout, Swap, layers }
 import ./names
 import ./styles
-import ./swaps { Suggestion, keeps_pinned_keys, suggest }
+import ./swaps { Suggestion, keeps_pinned_keys }
 
 const row_width = 78
 const language_width = 9
@@ -25,8 +25,7 @@ pub fn show(edit app: App, edit state: State) {
     false
   })
 
-  // These are worked out for every frame, so that they can't be older than a pin.
-  suggestions = suggest(app.replay)
+  suggestions = app.suggest_swaps()
   if suggestions.is_empty() {
     ui.text("No swap of unpinned keys was found to save effort.")
   } else {
