@@ -7,19 +7,65 @@ shows finger load, awkward reaches, language switches and whatever can't be type
     stet build
     tmp/main layout.txt example/team.txt
 
-The first file is the layout. If it doesn't exist, you start from QWERTY and the usual Israeli
-layout. The second is the sample: UTF-8 text with a message on each line. An edit takes about 0.2 s
-for each megabyte of it.
+The first file is the layout. The second is the sample: UTF-8 text with a message on each line. An
+edit takes about 0.2 s for each megabyte of it.
+
+An optional third file is the layout that the team *knows*. Without it, that's QWERTY and the usual
+Israeli layout. It's read once, at the start, has to have a line for every key, and may be the first
+file. If the first file doesn't exist, you start from a copy of the known layout.
 
 | Key | What it does |
 |-|-|
-| 1, 2, 3, 4 | Shows the layout, each message's key sequence, what's impossible, or suggested swaps |
+| 1 to 5 | Shows the layout, each message's key sequence, what's impossible, suggested swaps, or what has changed |
 | Arrows, Page Up, Page Down | Move. Left and Right scroll a long key sequence |
 | Enter | Assigns the cell, or takes the suggested swap |
+| a | Makes a plan, on the Swaps page |
 | Delete, Backspace | Clear the cell |
 | x | Marks a cell, and then exchanges it with another |
-| p | Pins or unpins the key. No suggestion moves a pinned key |
+| p | Pins or unpins the key. No suggestion or plan moves a pinned key |
 | u, s, q | Undo, save, quit |
+
+## Make a plan
+A *plan* improves the layout, and limits what the team has to relearn. Start as above, with a
+layout.txt that doesn't exist yet.
+
+1. Press `4` for the Swaps page, and `a`. Type `12`, the most cells that may be changed, and Enter.
+   The totals now show `Effort 2,931 (-170)`.
+2. Press `5` to read the changes:
+
+       12 cells changed, on 4 keys
+                       Known          Now
+       Effort          3,101        2,931
+       …
+       in the 17 messages that both can type
+       ───────────────────────────────────
+       E in en (e to k)
+       E in en+shift (E to K)
+       E in he+shift (E to K)
+       …
+
+   The figures are what the team gains, and the list is what it must relearn: the E key typed `e` in
+   English, and now types `k`. Up and Down scroll the list.
+3. Press `s` to save, or `u` to undo the whole plan and try another limit.
+
+A cell is *changed* if it differs from the known layout's, so your earlier edits count toward the
+limit, and pins don't. The plan takes the swap that saves most of all those that would leave no more
+changed cells than that, and does so again until none fits.
+
+The two layouts are compared on a sample of just the messages that both can type. Those that only the
+known layout can type are counted as `Lost`, and those that only yours can as `Gained`. Once the team
+has learned a layout, give it as the third file, and plan the next step from there:
+
+    tmp/main next.txt example/team.txt layout.txt
+
+## Swaps
+A cell is *shared* if it isn't empty, and its key has the same thing on that level in the other
+language, as digits and capitals do. Swaps keep those together, though you can separate them by hand.
+
+- An English swap trades two keys' English cells. On a level where either key's cell is shared, their
+  Hebrew cells trade too.
+- A Hebrew swap trades their Hebrew cells, except on such a level.
+- A suggestion lists what would move. None puts anything out of reach, or brings it into reach.
 
 ## The table
 The layout is saved as a plain table, which you can also edit by hand:
@@ -56,7 +102,9 @@ twice costs 6 more. That, or a reach of two keys or more, makes the stroke *awkw
 
 ## Limits
 - The effort numbers are an estimate for a touch typist on a US keyboard, and weren't measured.
-- A swap moves all four layers of two keys in one language, so `a` stays with `A`.
+- A plan takes one best swap at a time, so a better layout may exist within the same limit.
+- A plan takes an edit's time for each swap, and the screen waits for it. The Changes page takes an
+  edit's time when it's first shown, and after each edit up to two more if messages are lost or gained.
 - A swap that helps only through different sequences, such as with the other Shift, isn't found.
 - An impossible message is left out whole, so one emoji keeps its line out of the totals and swaps.
 - Text isn't normalized, so a layout that types é doesn't thereby type e and a combining acute.
