@@ -4,7 +4,7 @@ import ./changes { Comparison, compare }
 import ./layout { Action, Cell, Layout, Swap, layers }
 import ./plans { plan }
 import ./replay { Replay, Totals }
-import ./swaps { Suggestion, avoids_pins, keeps_pinned_keys, suggest }
+import ./swaps { Suggestion, avoids_pins, keeps_pinned_keys, suggest, swap_keeps_cells }
 
 pub type App {
   // The layout is kept only inside its replay, so the figures can't be for some other layout.
@@ -26,6 +26,10 @@ pub type App {
   claim every method {
     @replay.texts() == (old @replay).texts() and @known == old @known
   }
+  // What's kept is never stale.
+  claim if @suggestions is some(kept) { kept == suggest(@replay) }
+  claim if @known_replay is some(kept) { kept.layout == @known and kept.texts() == @replay.texts() }
+  claim if @comparison is some(kept) { @known_replay is some(known) and kept.is_of(known, @replay) }
 
 pub fn App.new(layout: Layout, known: Layout, messages: [Text]) -> App {
   claim result.replay.layout == layout
@@ -70,6 +74,8 @@ pub fn App.mark_or_exchange(edit self) {
 pub fn App.unmark(edit self) { @marked = none }
 
 pub fn App.suggest_swaps(edit self) -> List<Suggestion> {
+  claim identical(@replay, old @replay) and result == suggest(@replay)
+
   if @suggestions is some(suggestions) { return suggestions }
   suggestions = suggest(@replay)
   @suggestions = suggestions
@@ -80,6 +86,7 @@ pub fn App.swap_keys(edit self, swap: Swap) {
   proved require avoids_pins(@replay.layout, swap)
   claim keeps_pinned_keys(old @replay.layout, @replay.layout)
 
+  proof swap_keeps_cells(@replay.layout, swap)
   @change_to(@replay.layout.swapped(swap))
 }
 
@@ -94,6 +101,11 @@ pub fn App.make_plan(edit self, max_changed: Int) -> Bool {
 }
 
 pub fn App.compare_with_known(edit self) -> Frozen<Comparison> {
+  claim identical(@replay, old @replay)
+  claim any known: Replay {
+    known.layout == @known and known.texts() == @replay.texts() and result.is_of(known, @replay)
+  }
+
   if @comparison is some(comparison) { return comparison }
   known = @known_replay else Frozen.of(Replay(@known, @replay.texts()))
   comparison = Frozen.of(compare(known, @replay))
@@ -107,6 +119,8 @@ pub fn App.undo(edit self) {
 }
 
 fn App.change_to(edit self, layout: Layout) {
+  claim @replay.layout == layout
+
   if layout == @replay.layout { return }
   @history.push(Frozen.of(@replay.layout))
   @retype_on(layout)
@@ -115,6 +129,9 @@ fn App.change_to(edit self, layout: Layout) {
 fn App.retype_on(edit self, layout: Layout) { @adopt(Replay(layout, @replay.texts())) }
 
 fn App.adopt(edit self, take retyped: Replay) {
+  proved require retyped.texts() == @replay.texts()
+  claim identical(@replay.value, retyped)
+
   // Otherwise an edit that made messages impossible would seem to save effort.
   is_comparable = retyped.impossible_lines == @replay.impossible_lines
   @earlier_totals = if is_comparable { @replay.totals } else { none }

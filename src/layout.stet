@@ -48,6 +48,13 @@ pub fn Cell.label(self) -> Text { "{@key.label} in {@layer.label()}" }
 // By key in the table's order, and then by layer.
 pub const all_cells: List<Cell> = Key.all.flat_map(key => layers.map(layer => Cell { key, layer }))
 
+pub spec fn Cell.position(self) -> Int { Int(@key) * layers.size + @layer.column() }
+
+pub proof fn all_cells_are_in_order() {
+  claim every cell: Cell { all_cells.get(cell.position()) == cell }
+  claim every index, cell in all_cells { cell.position() == index }
+}
+
 type Row { is_pinned: Bool = false, actions: [[Action; 4]; 2] = [[:empty; 4]; 2] }
 
 pub type Layout { rows: [Row; key_count] }
@@ -109,8 +116,20 @@ pub fn Layout.destination(self, swap: Swap, key: Key, layer: Layer) -> Key {
 }
 
 pub fn Layout.swapped(self, swap: Swap) -> Layout {
+  claim every key: Key, layer: Layer {
+    result.action(@destination(swap, key, layer), layer) == @action(key, layer)
+  }
+
+  claim every key: Key { result.is_pinned(key) == @is_pinned(key) }
+
   var swapped = copy self
-  for layer in layers {
+  for column, layer in layers {
+    invariant every key: Key { swapped.is_pinned(key) == @is_pinned(key) }
+    invariant every key: Key, on: Layer {
+      swapped.action(key, on)
+        == @action(if on.column() < column { @destination(swap, key, on) } else { key }, on)
+    }
+
     if not @trades(swap, layer) { continue }
     swapped.assign(swap.first, layer, @action(swap.second, layer))
     swapped.assign(swap.second, layer, @action(swap.first, layer))

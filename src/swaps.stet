@@ -1,6 +1,6 @@
 // Suggests swaps of two keys that would make the sample easier to type.
 import ./board { Held, Key, Stroke }
-import ./layout { Cell, Language, Layer, Layout, Swap, all_cells }
+import ./layout { Action, Cell, Language, Layer, Layout, Level, Swap, all_cells }
 import ./repertoire { Repertoire }
 import ./replay { Replay, Usage }
 import ./typing { level_held, uses_a_key_twice }
@@ -20,6 +20,43 @@ pub spec fn keeps_pinned_keys(before: Layout, after: Layout) -> Bool {
   every key: Key, layer: Layer {
     after.is_pinned(key) == before.is_pinned(key)
       and (not before.is_pinned(key) or after.action(key, layer) == before.action(key, layer))
+  }
+}
+
+spec fn shares(layout: Layout, key: Key, level: Level, action: Action) -> Bool {
+  action != :empty
+    and every language: Language { layout.action(key, Layer { language, level }) == action }
+}
+
+// Whatever was shared is still shared on that level, though perhaps by another key.
+pub spec fn keeps_shared_cells(before: Layout, after: Layout) -> Bool {
+  every key: Key, level: Level, action: Action {
+    if shares(before, key, level, action) {
+      any other: Key { shares(after, other, level, action) }
+    }
+  }
+}
+
+pub proof fn swap_keeps_cells(layout: Layout, swap: Swap) {
+  claim keeps_shared_cells(layout, layout.swapped(swap))
+  claim if avoids_pins(layout, swap) { keeps_pinned_keys(layout, layout.swapped(swap)) }
+
+  swapped = layout.swapped(swap)
+  prove every key: Key, level: Level, action: Action {
+    if shares(layout, key, level, action) {
+      any other: Key { shares(swapped, other, level, action) }
+    }
+  } by {
+    (english, hebrew) = (Layer { language: :english, level }, Layer { language: :hebrew, level })
+    prove layout.action(key, english) == action and layout.action(key, hebrew) == action
+    prove swapped.action(layout.destination(swap, key, english), english) == action
+    prove swapped.action(layout.destination(swap, key, hebrew), hebrew) == action
+    prove shares(
+      swapped,
+      layout.destination(swap, key, Layer { language: :english, level }),
+      level,
+      action,
+    )
   }
 }
 
