@@ -60,11 +60,11 @@ spec fn Message.sequence(self) -> Sequence? {
   if @outcome is :typed(sequence) { sequence } else { none }
 }
 
-spec fn sequences_of(messages: [Message]) -> [Sequence?] {
+pub spec fn sequences_of(messages: [Message]) -> [Sequence?] {
   messages.map(message => message.sequence())
 }
 
-spec fn texts_of(messages: [Message]) -> [Text] { messages.map(message => message.text) }
+pub spec fn texts_of(messages: [Message]) -> [Text] { messages.map(message => message.text) }
 
 spec fn Message.blames_fairly(self, layout: Layout) -> Bool {
   :lacks(chars) = @outcome else return true

@@ -15,7 +15,7 @@ pub spec fn total_effort(sequences: [Sequence?]) -> Int {
   sequences.sum(sequence => if sequence is some(typed) { effort_of(typed.strokes) } else { 0 })
 }
 
-spec fn leave_out_the_same(a: [Sequence?], b: [Sequence?]) -> Bool {
+pub spec fn leave_out_the_same(a: [Sequence?], b: [Sequence?]) -> Bool {
   a.size == b.size and every index in 0..a.size { (a[index] is none) == (b[index] is none) }
 }
 

@@ -1,9 +1,16 @@
 // Suggests swaps of two keys that would make the sample easier to type.
+part swaps_proof
+
 import ./board { Held, Key, Stroke }
-import ./layout { Action, Cell, Language, Layer, Layout, Level, Swap, all_cells }
+import ./layout {
+  Action, Cell, Language, Layer, Layout, Level, Swap, all_cells, all_cells_are_in_order,
+}
 import ./repertoire { Repertoire }
-import ./replay { Replay, Usage }
-import ./typing { level_held, uses_a_key_twice }
+import ./replay { Replay, Usage, sequences_of, texts_of }
+import ./same_messages {
+  has_match, is_matched, reached_cell_is_a_match, same_messages_are_possible,
+}
+import ./typing { can_reach, level_held, uses_a_key_twice }
 
 const max_suggestions = 10
 
@@ -23,46 +30,10 @@ pub spec fn keeps_pinned_keys(before: Layout, after: Layout) -> Bool {
   }
 }
 
-spec fn shares(layout: Layout, key: Key, level: Level, action: Action) -> Bool {
-  action != :empty
-    and every language: Language { layout.action(key, Layer { language, level }) == action }
-}
-
-// Whatever was shared is still shared on that level, though perhaps by another key.
-pub spec fn keeps_shared_cells(before: Layout, after: Layout) -> Bool {
-  every key: Key, level: Level, action: Action {
-    if shares(before, key, level, action) {
-      any other: Key { shares(after, other, level, action) }
-    }
-  }
-}
-
-pub proof fn swap_keeps_cells(layout: Layout, swap: Swap) {
-  claim keeps_shared_cells(layout, layout.swapped(swap))
-  claim if avoids_pins(layout, swap) { keeps_pinned_keys(layout, layout.swapped(swap)) }
-
-  swapped = layout.swapped(swap)
-  prove every key: Key, level: Level, action: Action {
-    if shares(layout, key, level, action) {
-      any other: Key { shares(swapped, other, level, action) }
-    }
-  } by {
-    (english, hebrew) = (Layer { language: :english, level }, Layer { language: :hebrew, level })
-    prove layout.action(key, english) == action and layout.action(key, hebrew) == action
-    prove swapped.action(layout.destination(swap, key, english), english) == action
-    prove swapped.action(layout.destination(swap, key, hebrew), hebrew) == action
-    prove shares(
-      swapped,
-      layout.destination(swap, key, Layer { language: :english, level }),
-      level,
-      action,
-    )
-  }
-}
-
 // The best comes first. No two of one language share a key.
 pub fn suggest(replay: Replay) -> List<Suggestion> {
   claim every suggestion in result { avoids_pins(replay.layout, suggestion.swap) }
+  claim every suggestion in result { keeps_availability(replay.layout, suggestion.swap) }
   claim result.size <= 10
 
   var chosen = List<Suggestion>()
@@ -136,11 +107,22 @@ fn moved_key(layout: Layout, swap: Swap, language: Language, held: Held, key: Ke
 
 // Whatever is in the table would be available after the swap just if it is now.
 pub fn keeps_reach(replay: Replay, swap: Swap) -> Bool {
+  claim result == keeps_availability(replay.layout, swap)
+
   reachable = Repertoire(replay.layout.swapped(swap)).reachable_cells()
+  prove every cell: Cell {
+    reachable.has(cell) == can_reach(replay.layout.swapped(swap), cell)
+  }
+
+  prove every cell: Cell { all_cells.has(cell) } by { all_cells_are_in_order() }
   all_cells.all(cell => {
-    moved = Cell { ..cell, key: replay.layout.destination(swap, cell.key, cell.layer) }
+    moved = moved_cell(replay.layout, swap, cell)
     replay.layout.at(cell) is :empty or replay.reachable.has(cell) == reachable.has(moved)
   })
+}
+
+fn moved_cell(layout: Layout, swap: Swap, cell: Cell) -> Cell {
+  Cell { ..cell, key: layout.destination(swap, cell.key, cell.layer) }
 }
 
 fn overlap(a: Swap, b: Swap) -> Bool {
