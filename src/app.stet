@@ -2,11 +2,9 @@
 import ./board { Key, key_count }
 import ./changes { Comparison, changed_cells, compare }
 import ./layout { Action, Cell, Layout, Swap, layers }
-import ./plans { plan }
+import ./plans { is_better, plan }
 import ./replay { Replay, Totals }
-import ./swaps {
-  Suggestion, avoids_pins, is_harmless, keeps_pinned_keys, suggest, swap_keeps_cells,
-}
+import ./swaps { Suggestion, avoids_pins, keeps_pinned_keys, suggest, swap_keeps_cells }
 
 pub type App {
   // The layout is kept only inside its replay, so the figures can't be for some other layout.
@@ -95,7 +93,7 @@ pub fn App.swap_keys(edit self, swap: Swap) {
 // The whole plan is one edit. Returns false, and changes nothing, if no swap fits.
 pub fn App.make_plan(edit self, max_changed: Int) -> Bool {
   claim if result {
-    is_harmless(old @replay, @replay) and changed_cells(@known, @replay.layout).size <= max_changed
+    is_better(old @replay, @replay) and changed_cells(@known, @replay.layout).size <= max_changed
   } else {
     identical(self, old self)
   }

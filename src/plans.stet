@@ -3,13 +3,15 @@ import ./changes { changed_cells }
 import ./layout { Layout, Swap }
 import ./replay { Replay }
 import ./swaps {
-  avoids_pins, improvements, is_harmless, keeps_availability, keeps_reach, swap_is_harmless,
+  Suggestion, avoids_pins, improvements, is_harmless, keeps_availability, keeps_pinned_keys,
+  keeps_possible_messages, keeps_reach, keeps_shared_cells, swap_is_harmless,
+  swap_saves_what_it_says,
 }
 
 // Takes the fitting swap that saves most until none fits. Returns none if none fits at the start.
 pub fn plan(start: Replay, known: Layout, max_changed: Int) -> Replay? {
   claim if result is some(planned) {
-    is_harmless(start, planned) and changed_cells(known, planned.layout).size <= max_changed
+    is_better(start, planned) and changed_cells(known, planned.layout).size <= max_changed
   }
 
   var layout = start.layout.swapped(try best_fitting(start, known, max_changed))
@@ -33,7 +35,7 @@ fn best_fitting(replay: Replay, known: Layout, max_changed: Int) -> Swap? {
   for candidate in improvements(replay) {
     fits = changed_cells(known, replay.layout.swapped(candidate.swap)).size <= max_changed
     if fits and keeps_reach(replay, candidate.swap) {
-      proof swap_improves(replay, candidate.swap)
+      proof swap_improves(replay, candidate)
       return candidate.swap
     }
   }
@@ -41,27 +43,41 @@ fn best_fitting(replay: Replay, known: Layout, max_changed: Int) -> Swap? {
   none
 }
 
+pub spec fn is_better(before: Replay, after: Replay) -> Bool {
+  is_harmless(before, after) and after.totals.effort < before.totals.effort
+}
+
 // What's known of the sample on this layout, before it has been retyped there.
 spec fn improves_on(before: Replay, layout: Layout) -> Bool {
   every after: Replay {
-    if after.layout == layout and after.texts() == before.texts() { is_harmless(before, after) }
+    if after.layout == layout and after.texts() == before.texts() { is_better(before, after) }
   }
 }
 
-proof fn swap_improves(before: Replay, swap: Swap) {
-  require avoids_pins(before.layout, swap) and keeps_availability(before.layout, swap)
-  claim improves_on(before, before.layout.swapped(swap))
+proof fn swap_improves(before: Replay, candidate: Suggestion) {
+  require avoids_pins(before.layout, candidate.swap) and candidate.is_counted_for(before)
+  require keeps_availability(before.layout, candidate.swap)
+  claim improves_on(before, before.layout.swapped(candidate.swap))
 
   prove every after: Replay {
-    if after.layout == before.layout.swapped(swap) and after.texts() == before.texts() {
-      is_harmless(before, after)
+    if after.layout == before.layout.swapped(candidate.swap) and after.texts() == before.texts() {
+      is_better(before, after)
     }
   } by {
-    swap_is_harmless(before, swap, after)
+    swap_is_harmless(before, candidate.swap, after)
+    swap_saves_what_it_says(before, candidate, after)
   }
 }
 
 proof fn improvements_add_up(start: Replay, middle: Replay, layout: Layout) {
-  require is_harmless(start, middle) and improves_on(middle, layout)
+  require is_better(start, middle) and improves_on(middle, layout)
   claim improves_on(start, layout)
+
+  prove every after: Replay {
+    if is_better(middle, after) { is_better(start, after) }
+  } by {
+    prove keeps_pinned_keys(start.layout, after.layout)
+    prove keeps_shared_cells(start.layout, after.layout)
+    prove keeps_possible_messages(start, after)
+  }
 }

@@ -2,7 +2,8 @@
 part replay_figures
 
 import ./board { Finger, Key, Stroke }
-import ./layout { Cell, Language, Layout, layers }
+import ./following { moved_stroke }
+import ./layout { Cell, Language, Layout, Swap, layers }
 import ./repertoire { Repertoire }
 import ./search { effort_of }
 import ./sequences { are_complete, are_exact, are_unbeaten, cheapest_sequences, total_effort }
@@ -53,10 +54,15 @@ pub type Replay {
   claim every message in @messages { message.blames_fairly(@layout) }
   claim every missing in @missing { missing.is_true_of(@layout) }
   claim every figure: Figure {
-    @totals.figure(figure) == figure.of_messages(@layout, @messages)
+    if figure.is_total() {
+      @totals.figure(figure) == figure.of_messages(@layout, @messages)
+    }
+  }
+  claim every figure: Figure {
+    figure.of_usage(@layout, @usage.entry_list()) == figure.of_messages(@layout, @messages)
   }
 
-spec fn Message.sequence(self) -> Sequence? {
+pub spec fn Message.sequence(self) -> Sequence? {
   if @outcome is :typed(sequence) { sequence } else { none }
 }
 
@@ -193,14 +199,18 @@ fn count_stroke(edit usage: Usage, language: Language, stroke: Stroke) {
 
 fn add_up(layout: Layout, usage: Usage) -> Totals {
   claim every figure: Figure {
-    result.figure(figure) == figure.of_usage(layout, usage.entry_list())
+    if figure.is_total() {
+      result.figure(figure) == figure.of_usage(layout, usage.entry_list())
+    }
   }
 
   var totals = Totals {}
   entries = usage.entry_list()
   for index, entry in entries {
     invariant every figure: Figure {
-      totals.figure(figure) == figure.of_usage(layout, entries[..index])
+      if figure.is_total() {
+        totals.figure(figure) == figure.of_usage(layout, entries[..index])
+      }
     }
 
     (language, stroke) = entry.key
@@ -212,8 +222,10 @@ fn add_up(layout: Layout, usage: Usage) -> Totals {
 
 fn Totals.add(edit self, layout: Layout, language: Language, stroke: Stroke, count: Int) {
   claim every figure: Figure {
-    @figure(figure)
-      == (old self).figure(figure) + count * figure.of_stroke(layout, language, stroke)
+    if figure.is_total() {
+      @figure(figure)
+        == (old self).figure(figure) + count * figure.of_stroke(layout, language, stroke)
+    }
   }
 
   @effort += count * stroke.effort()

@@ -1,34 +1,50 @@
 // What each total means, counted a stroke at a time. The code counts like strokes together.
 part of replay
 
-spec type Figure = effort | strokes | awkward | switches | presses(Key)
+pub spec type Figure =
+  | effort
+  | strokes
+  | awkward
+  | switches
+  | presses(Key)
+  | saving(Swap)   // What the strokes would save by following their keys.
+  | blocked(Swap)  // How many of them couldn't follow.
 
-spec fn Figure.of_stroke(self, layout: Layout, language: Language, stroke: Stroke) -> Int {
+spec fn Figure.is_total(self) -> Bool { not self is :saving(_) | :blocked(_) }
+
+pub spec fn Figure.of_stroke(self, layout: Layout, language: Language, stroke: Stroke) -> Int {
   match self {
     :effort => stroke.effort()
     :strokes => 1
     :awkward => if stroke.is_awkward() { 1 } else { 0 }
     :switches => if action_of(layout, language, stroke) is :switch { 1 } else { 0 }
     :presses(key) => stroke.keys().count_of(key)
+    :saving(swap) =>
+      stroke.effort() - (moved_stroke(layout, swap, language, stroke) else stroke).effort()
+    :blocked(swap) => if moved_stroke(layout, swap, language, stroke) is none { 1 } else { 0 }
   }
 }
 
-spec fn Figure.of_sequence(self, layout: Layout, from: Language, strokes: [Stroke]) -> Int {
+pub spec fn Figure.of_sequence(self, layout: Layout, from: Language, strokes: [Stroke]) -> Int {
   last = strokes.last() else return 0
   start = strokes[..strokes.size - 1]
   @of_sequence(layout, from, start) + @of_stroke(layout, language_after(layout, from, start), last)
 }
 
-spec fn Figure.of_message(self, layout: Layout, message: Message) -> Int {
+pub spec fn Figure.of_message(self, layout: Layout, message: Message) -> Int {
   :typed(sequence) = message.outcome else return 0
   @of_sequence(layout, sequence.start, sequence.strokes)
 }
 
-spec fn Figure.of_messages(self, layout: Layout, messages: [Message]) -> Int {
+pub spec fn Figure.of_messages(self, layout: Layout, messages: [Message]) -> Int {
   messages.sum(message => @of_message(layout, message))
 }
 
-spec fn Figure.of_usage(self, layout: Layout, usage: [MapEntry<(Language, Stroke), Int>]) -> Int {
+pub spec fn Figure.of_usage(
+  self,
+  layout: Layout,
+  usage: [MapEntry<(Language, Stroke), Int>],
+) -> Int {
   usage.sum(entry => entry.value * @of_stroke(layout, entry.key.0, entry.key.1))
 }
 
@@ -39,11 +55,12 @@ spec fn Totals.figure(self, figure: Figure) -> Int {
     :awkward => @awkward
     :switches => @switches
     :presses(key) => @presses.get(key) else 0
+    :saving(_) | :blocked(_) => 0
   }
 }
 
 // The effort that's shown is the one that the search keeps down.
-proof fn effort_is_total(layout: Layout, messages: [Message]) {
+pub proof fn effort_is_total(layout: Layout, messages: [Message]) {
   claim Figure.effort.of_messages(layout, messages) == total_effort(sequences_of(messages))
 
   if messages.last() is some(last) {

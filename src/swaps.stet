@@ -1,16 +1,21 @@
 // Suggests swaps of two keys that would make the sample easier to type.
-part swaps_proof
+part swaps_proof, swaps_saving
 
-import ./board { Held, Key, Stroke }
+import ./board { Key, Stroke }
+import ./following { moved_stroke }
 import ./layout {
   Action, Cell, Language, Layer, Layout, Level, Swap, all_cells, all_cells_are_in_order,
 }
 import ./repertoire { Repertoire }
-import ./replay { Replay, Usage, sequences_of, texts_of }
+import ./replay { Figure, Message, Replay, effort_is_total, sequences_of, texts_of }
 import ./same_messages {
   has_match, is_matched, reached_cell_is_a_match, same_messages_are_possible,
 }
-import ./typing { can_reach, level_held, uses_a_key_twice }
+import ./search { effort_of }
+import ./sequences { leave_out_the_same, total_effort }
+import ./typing {
+  Sequence, after_sequences, after_stroke, after_strokes, can_reach, language_after,
+}
 
 const max_suggestions = 10
 
@@ -34,6 +39,7 @@ pub spec fn keeps_pinned_keys(before: Layout, after: Layout) -> Bool {
 pub fn suggest(replay: Replay) -> List<Suggestion> {
   claim every suggestion in result { avoids_pins(replay.layout, suggestion.swap) }
   claim every suggestion in result { keeps_availability(replay.layout, suggestion.swap) }
+  claim every suggestion in result { suggestion.is_counted_for(replay) }
   claim result.size <= 10
 
   var chosen = List<Suggestion>()
@@ -57,14 +63,16 @@ pub proof fn pinned_keys_stay(replay: Replay, suggestion: Suggestion, key: Key, 
 // The best comes first. `keeps_reach` is slow, so that's left for those that would be chosen.
 pub fn improvements(replay: Replay) -> List<Suggestion> {
   claim every suggestion in result { avoids_pins(replay.layout, suggestion.swap) }
+  claim every suggestion in result { suggestion.is_counted_for(replay) }
 
+  usage = replay.usage.entry_list()
   movable = Key.all.filter(key => not replay.layout.is_pinned(key))
   var found = List<Suggestion>()
   for language in Language.all {
     for index, first in movable {
       for second in movable[index + 1..] {
         swap = Swap { language, first, second }
-        saving = saving_from(replay.layout, swap, replay.usage) else continue
+        saving = saving_from(replay.layout, swap, usage) else continue
         if saving > 0 { found.push(Suggestion { swap, saving }) }
       }
     }
@@ -74,35 +82,24 @@ pub fn improvements(replay: Replay) -> List<Suggestion> {
 }
 
 // Returns none if one of the present strokes couldn't follow its keys.
-fn saving_from(layout: Layout, swap: Swap, usage: Usage) -> Int? {
+fn saving_from(layout: Layout, swap: Swap, usage: [MapEntry<(Language, Stroke), Int>]) -> Int? {
+  claim if result is some(saving) {
+    saving == Figure.saving(swap).of_usage(layout, usage)
+      and Figure.blocked(swap).of_usage(layout, usage) == 0
+  }
+
   var saving = 0
-  for (language, stroke), count in usage {
+  for index, entry in usage {
+    invariant saving == Figure.saving(swap).of_usage(layout, usage[..index])
+    invariant Figure.blocked(swap).of_usage(layout, usage[..index]) == 0
+
+    (language, stroke) = entry.key
     if not stroke.uses(swap.first) and not stroke.uses(swap.second) { continue }
-    moved = moved_stroke(layout, swap, language, stroke)
-    if uses_a_key_twice(moved) { return none }
-    saving += count * (stroke.effort() - moved.effort())
+    moved = try moved_stroke(layout, swap, language, stroke)
+    saving += entry.value * (stroke.effort() - moved.effort())
   }
 
   saving
-}
-
-// Each of the stroke's keys is pressed on its own layer, which the swap may or may not trade.
-fn moved_stroke(layout: Layout, swap: Swap, language: Language, stroke: Stroke) -> Stroke {
-  held: Held = match stroke.held {
-    :nothing => :nothing
-    :one(key) => :one(moved_key(layout, swap, language, :nothing, key))
-    :two(first, second) => :two(
-      moved_key(layout, swap, language, :nothing, first),
-      moved_key(layout, swap, language, :one(first), second),
-    )
-  }
-
-  Stroke { held, key: moved_key(layout, swap, language, stroke.held, stroke.key) }
-}
-
-fn moved_key(layout: Layout, swap: Swap, language: Language, held: Held, key: Key) -> Key {
-  level = level_held(layout, language, held) else panic("a stroke that was made holds modifiers")
-  layout.destination(swap, key, Layer { language, level })
 }
 
 // Whatever is in the table would be available after the swap just if it is now.
