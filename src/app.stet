@@ -4,7 +4,7 @@ import ./changes { Comparison, changed_cells, compare }
 import ./layout { Action, Cell, Layout, Swap, layers }
 import ./plans { is_better, plan }
 import ./replay { Replay, Totals }
-import ./swaps { Suggestion, avoids_pins, keeps_pinned_keys, suggest, swap_keeps_cells }
+import ./swaps { Suggestion, avoids_pins, keeps_pinned_keys, suggest }
 
 pub type App {
   // The layout is kept only inside its replay, so the figures can't be for some other layout.
@@ -86,7 +86,6 @@ pub fn App.swap_keys(edit self, swap: Swap) {
   proved require avoids_pins(@replay.layout, swap)
   claim keeps_pinned_keys(old @replay.layout, @replay.layout)
 
-  proof swap_keeps_cells(@replay.layout, swap)
   @change_to(@replay.layout.swapped(swap))
 }
 

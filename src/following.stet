@@ -24,10 +24,6 @@ pub fn moved_stroke(layout: Layout, swap: Swap, language: Language, stroke: Stro
     )
   }
 
-  prove if level_held(layout, language, stroke.held) is some(level) {
-    level_held(layout.swapped(swap), language, held) == level
-  }
-
   moved = Stroke { held, key: try moved_key(layout, swap, language, stroke.held, stroke.key) }
   if uses_a_key_twice(moved) { none } else { moved }
 }
@@ -62,15 +58,9 @@ proof fn other_strokes_stay(layout: Layout, swap: Swap, language: Language, stro
       }
     }
   }
-
-  if level_held(layout, language, stroke.held) is some(level) {
-    key_stays(layout, swap, stroke.key, Layer { language, level })
-  }
 }
 
 proof fn key_stays(layout: Layout, swap: Swap, key: Key, layer: Layer) {
   require key != swap.first and key != swap.second
   claim layout.swapped(swap).action(key, layer) == layout.action(key, layer)
-
-  prove layout.destination(swap, key, layer) == key
 }

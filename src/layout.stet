@@ -124,7 +124,6 @@ pub fn Layout.swapped(self, swap: Swap) -> Layout {
 
   var swapped = copy self
   for column, layer in layers {
-    invariant every key: Key { swapped.is_pinned(key) == @is_pinned(key) }
     invariant every key: Key, on: Layer {
       swapped.action(key, on)
         == @action(if on.column() < column { @destination(swap, key, on) } else { key }, on)

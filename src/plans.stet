@@ -78,6 +78,5 @@ proof fn improvements_add_up(start: Replay, middle: Replay, layout: Layout) {
   } by {
     prove keeps_pinned_keys(start.layout, after.layout)
     prove keeps_shared_cells(start.layout, after.layout)
-    prove keeps_possible_messages(start, after)
   }
 }

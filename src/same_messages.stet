@@ -21,14 +21,6 @@ pub spec fn has_match(layout: Layout, language: Language, action: Action) -> Boo
 
 pub proof fn reached_cell_is_a_match(layout: Layout, cell: Cell) {
   claim if can_reach(layout, cell) { has_match(layout, cell.layer.language, layout.at(cell)) }
-
-  prove every start: [Stroke], stroke: Stroke {
-    if leads_to(layout, start, stroke, cell) {
-      has_match(layout, cell.layer.language, layout.at(cell))
-    }
-  } by {
-    prove action_of(layout, cell.layer.language, stroke) == layout.at(cell)
-  }
 }
 
 spec fn can_enter(layout: Layout, language: Language) -> Bool {
@@ -41,17 +33,15 @@ proof fn stroke_has_a_match(a: Layout, b: Layout, language: Language, stroke: St
 
   if level_of(a, language, stroke) is some(level) {
     cell = Cell { key: stroke.key, layer: Layer { language, level } }
-    if language is :english {
-      prove leads_to(a, [], stroke, cell)
-    } else {
+
+    // An English cell needs no strokes before it, and a Hebrew one needs just the switch.
+    if language is :hebrew {
       prove every switch: Stroke {
         if action_of(a, :english, switch) == :switch { can_reach(a, cell) }
       } by {
         prove leads_to(a, [switch], stroke, cell)
       }
     }
-
-    prove can_reach(a, cell) and a.at(cell) == action_of(a, language, stroke)
   }
 }
 
@@ -67,9 +57,7 @@ proof fn strokes_have_a_match(a: Layout, b: Layout, from: Language, strokes: [St
     can_enter(a, typed.language) and can_repeat(a, b, from, strokes)
   }
 
-  if strokes.size == 0 {
-    prove after_strokes(b, from, strokes) == after_strokes(a, from, strokes)
-  } else if after_strokes(a, from, strokes) is not none {
+  if strokes.size > 0 and after_strokes(a, from, strokes) is not none {
     (start, last) = (strokes[..strokes.size - 1], strokes[strokes.size - 1])
     strokes_have_a_match(a, b, from, start)
     if after_strokes(a, from, start) is some(typed) {
@@ -81,7 +69,6 @@ proof fn strokes_have_a_match(a: Layout, b: Layout, from: Language, strokes: [St
           can_repeat(a, b, from, strokes)
         }
       } by {
-        prove after_stroke(b, typed, stroke) == after_stroke(a, typed, last)
         prove after_strokes(b, from, other + [stroke]) == after_strokes(a, from, strokes)
       }
     }
@@ -124,11 +111,8 @@ proof fn message_has_a_match(
         can_go_on(b, from, sequences[..at], texts)
       }
     } by {
-      prove types(b, from, strokes, texts[0].char_list())
       if at > 0 {
         put_first(b, from, next, Sequence { start: from, strokes }, sequences[..at], texts)
-      } else {
-        prove after_sequences(b, from, sequences[..at], texts[..0]) == from
       }
     }
   } else {
@@ -158,12 +142,11 @@ proof fn put_first(
     }
   } by {
     prove leave_out_the_same([first] + rest, earlier)
-    prove after_sequences(layout, from, [first] + rest, texts[..earlier.size])
-      == after_sequences(layout, next, rest, texts[1..][..earlier.size - 1])
   }
 }
 
-// The first `count` messages are possible on both layouts, or on neither.
+// The first `count` messages are possible on both layouts, or on neither. Earlier messages come
+// first, so each one is settled by what both layouts made of those above it.
 pub proof fn same_messages_are_possible(
   a: Layout,
   b: Layout,
@@ -182,25 +165,8 @@ pub proof fn same_messages_are_possible(
     same_messages_are_possible(a, b, on_a, on_b, texts, at)
     if on_a[at] is not none {
       message_has_a_match(a, b, :english, on_a, texts, at)
-      none_is_missed(b, on_b, on_a[..at], texts)
     } else if on_b[at] is not none {
       message_has_a_match(b, a, :english, on_b, texts, at)
-      none_is_missed(a, on_a, on_b[..at], texts)
     }
-  }
-}
-
-proof fn none_is_missed(
-  layout: Layout,
-  sequences: [Sequence?],
-  earlier: [Sequence?],
-  texts: [Text],
-) {
-  require are_complete(layout, sequences, texts) and can_go_on(layout, :english, earlier, texts)
-  require leave_out_the_same(earlier, sequences[..earlier.size])
-  claim sequences[earlier.size] is not none
-
-  prove every other: [Sequence?] {
-    if leave_out_the_same(other, earlier) { leave_out_the_same(other, sequences[..other.size]) }
   }
 }

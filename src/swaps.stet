@@ -91,7 +91,6 @@ fn saving_from(layout: Layout, swap: Swap, usage: [MapEntry<(Language, Stroke), 
   var saving = 0
   for index, entry in usage {
     invariant saving == Figure.saving(swap).of_usage(layout, usage[..index])
-    invariant Figure.blocked(swap).of_usage(layout, usage[..index]) == 0
 
     (language, stroke) = entry.key
     if not stroke.uses(swap.first) and not stroke.uses(swap.second) { continue }

@@ -15,7 +15,7 @@ pub spec fn keeps_shared_cells(before: Layout, after: Layout) -> Bool {
   }
 }
 
-pub proof fn swap_keeps_cells(layout: Layout, swap: Swap) {
+proof fn swap_keeps_cells(layout: Layout, swap: Swap) {
   claim keeps_shared_cells(layout, layout.swapped(swap))
   claim if avoids_pins(layout, swap) { keeps_pinned_keys(layout, layout.swapped(swap)) }
 
@@ -26,8 +26,6 @@ pub proof fn swap_keeps_cells(layout: Layout, swap: Swap) {
     }
   } by {
     (english, hebrew) = (Layer { language: :english, level }, Layer { language: :hebrew, level })
-    prove layout.action(key, english) == action and layout.action(key, hebrew) == action
-    prove swapped.action(layout.destination(swap, key, english), english) == action
     prove swapped.action(layout.destination(swap, key, hebrew), hebrew) == action
     prove shares(
       swapped,
@@ -79,8 +77,6 @@ proof fn swapped_layout_matches(layout: Layout, swap: Swap) {
     }
   } by {
     origin = moved_cell(layout, swap, cell)
-    prove moved_cell(layout, swap, origin) == cell
-    prove layout.at(origin) == swapped.at(cell)
     reached_cell_is_a_match(layout, origin)
   }
 }
@@ -94,9 +90,7 @@ pub proof fn swap_is_harmless(before: Replay, swap: Swap, after: Replay) {
   swapped_layout_matches(before.layout, swap)
   (on_before, on_after) = (sequences_of(before.messages), sequences_of(after.messages))
   texts = texts_of(before.messages)
-  prove texts_of(after.messages) == texts
   same_messages_are_possible(before.layout, after.layout, on_before, on_after, texts, texts.size)
-  prove every index in 0..texts.size { (on_before[index] is none) == (on_after[index] is none) }
 }
 
 // `after` is the sample as it's retyped once the suggestion is taken.
