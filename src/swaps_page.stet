@@ -84,7 +84,6 @@ fn ask_for_limit(app: App, edit draft: Draft) -> Answer {
     }
 
     if ui.is_pressed(:escape, help: "cancel") { answer = :canceled }
-    ui.key_help()
   })
 
   answer

@@ -190,3 +190,11 @@ test "a limit that isn't a whole number is refused, and Escape cancels" {
   expect screen.state.app.replay.layout == standard() and not screen.session.has_quit()
   expect screen.press("a6\r").contains("Effort 3,005")
 }
+
+test "a list that's wider than the whole screen is given whole too" {
+  var layout = standard_with_free([:backtick, :f])
+  for layer in layers { layout.assign(:f, layer, :character('\u{fb43}')) }
+  var screen = Screen(layout, ["```"])
+  listed = List<Text>.filled(4, "final-pe-with-dagesh").join(" ")
+  expect screen.press("4").replace("\n", " ").contains("F ({listed}) 24")
+}
