@@ -4,8 +4,7 @@ import ./layout { Layout, Swap }
 import ./replay { Replay }
 import ./swaps {
   Suggestion, avoids_pins, improvements, is_harmless, keeps_availability, keeps_pinned_keys,
-  keeps_possible_messages, keeps_reach, keeps_shared_cells, swap_is_harmless,
-  swap_saves_what_it_says,
+  keeps_reach, keeps_shared_cells, swap_is_harmless, swap_saves_what_it_says,
 }
 
 // Takes the fitting swap that saves most until none fits. Returns none if none fits at the start.

@@ -69,6 +69,8 @@ proof fn strokes_have_a_match(a: Layout, b: Layout, from: Language, strokes: [St
           can_repeat(a, b, from, strokes)
         }
       } by {
+        // A stroke matters only by its action, and not by its keys.
+        prove after_stroke(b, typed, stroke) == after_stroke(a, typed, last)
         prove after_strokes(b, from, other + [stroke]) == after_strokes(a, from, strokes)
       }
     }
