@@ -123,10 +123,12 @@ cover calls that return: overflow and indexes are checked at run time.
 | A cell counts as available exactly when some keys lead to it from English, and a character in such a cell can be typed. Every other cell that isn't empty gets the red, struck-out style. | Drawing the table with those styles. |
 | A character that's blamed for an impossible message is in that message, and no keys type it by itself. | That nothing else is to blame, the counts and line numbers, and "needs a switch back". |
 | A stroke's effort and awkwardness follow the rules above. The totals of effort, strokes, awkward strokes, switches and each key's presses are those of the present layout's sequences. | Each key's finger and reach, the fingers' shares, the count of messages, the change since the last edit, and putting each number by its label. |
-| Nothing that's suggested or taken on the Swaps page changes a pinned key, on any layer. There are at most ten suggestions. | That swaps are found at all, their order, that they save what they say, and that Enter takes the selected one. |
+| Nothing that's suggested, taken or planned on the Swaps page changes a pinned key, on any layer. After a suggested swap or a plan, whatever was shared is still shared on some key, and the same messages are possible. A suggestion saves at least what it says, and what's in the table is available afterward just if it was before. There are at most ten suggestions, and they're for the present layout. | That swaps are found at all, their order, which cells they trade and list, and that Enter takes the selected one. That a thing that was shared on two keys is still shared on both. |
+| A plan that changes anything lowers the effort, and leaves no more changed cells than its limit. One that finds no swap changes nothing. | Reading the limit, that each swap is the best that fits, that the plan goes on until none does, and that one `u` undoes it. |
+| The changed cells are exactly those that differ from the known layout's, once each and in the table's order. No edit changes the known layout. The comparison is for the present layout, and has the right lost and gained lines. Each side's totals are for a sample of just the messages that both can type, or for the whole sample if it types no others there. | Reading the known layout, counting keys and lines, and drawing the page. That those two ways give the same totals, and that no message becomes impossible in the shorter sample. |
 | After a save that fails or is refused, the layout counts as unsaved. A save clears the list of keys that the table left out just if it works. After a signal, no time limit cuts the program short. | Finding those keys and showing them, asking before you quit, and printing an unsaved layout after Ctrl-C or a signal. |
 
 The rest is only tested: editing and undo, Hebrew appearing by name, and that a saved layout comes
 back as it was, even with a failing disk or two designers who save at once. The search, the available
-cells, the suggestions and editing are also compared with slow models, and the Hebrew names with
-Unicode's.
+cells, the suggestions, plans, the comparison and editing are also compared with slow models, and the
+Hebrew names with Unicode's.
