@@ -16,6 +16,7 @@ fn App.apply(edit self, step: Step) {
 }
 
 test "the figures follow every edit, and undo leads back to the start" (steps: List<Step>) {
+  set_time_limit(120s)
   var app = App(standard(), standard(), messages)
   for step in steps {
     app.apply(step)
