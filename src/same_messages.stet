@@ -113,8 +113,13 @@ proof fn message_has_a_match(
         can_go_on(b, from, sequences[..at], texts)
       }
     } by {
+      // These strokes type the first message on `b`, which is the one that's wanted or comes before
+      // it.
+      prove types(b, from, strokes, texts[0].char_list())
       if at > 0 {
         put_first(b, from, next, Sequence { start: from, strokes }, sequences[..at], texts)
+      } else {
+        prove after_sequences(b, from, sequences[..at], texts[..0]) == from
       }
     }
   } else {
