@@ -36,7 +36,7 @@ None.
   accent key types its bare combining mark.
 - A character with no name is shown by its code if it's invisible, wide, or of a script other than
   Latin, Greek or Cyrillic.
-- A pin only binds suggestions, so a pinned key can still be edited by hand. The standard layout
+- A pin only binds suggestions and plans, so a pinned key can be edited by hand. The standard layout
   pins Tab, Caps, Enter, Space and the modifiers.
 - Up to ten swaps are suggested, and no two English ones, or two Hebrew ones, share a key. They're
   ranked by what the present sequences would save, in both languages. A plan goes by that figure too,
