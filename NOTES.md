@@ -1,7 +1,10 @@
 # Notes
 
 ## Open questions
-None.
+- Should English letters be able to move while Hebrew is locked? In the standard layout each capital is
+  shared, so an English swap of a letter or a digit changes Hebrew cells too. Rules 3 and 10 together
+  forbid that, so such a swap is left out, and only a few punctuation keys can move. The alternatives
+  are to move a letter without its capital, or to let a swap separate shared cells.
 
 ## Rules that must always hold
 1. Every key sequence that I'm shown types its message exactly, character for character. If I start in
@@ -18,6 +21,7 @@ None.
    more changed cells than I allowed.
 9. The Changes page lists exactly the cells that differ now, and compares the two layouts on the same
    messages.
+10. No suggested swap or plan changes a cell of the language that's locked.
 
 ## Other rules
 - A message's line break is typed as `enter`. CR LF is one line break, and a byte-order mark is skipped.
@@ -44,6 +48,11 @@ None.
 - A swap isn't suggested if a present stroke would then need one key twice, even if another Shift
   would do. Nor is it if it changes whether a cell is available. That's judged where the cell's
   content goes, and an empty cell doesn't count.
+- While a language is locked, the suggestions and a plan's swaps are chosen from the other language's
+  alone, less any that would change a locked cell. Trading two cells that hold the same thing changes
+  neither. Changed cells in the locked language still count toward a plan's limit.
+- `l` on the Swaps page locks English, then Hebrew instead, then neither, and selects the first row. A
+  lock isn't an edit, binds no edit by hand and no undo, and lasts until the next `l` or the program's end.
 - A plan's limit is written in digits alone, and may be 0 or of any size. "No swap fits." stays until
   the next key.
 - A message is lost or gained by whether each layout can type it in the whole sample.
