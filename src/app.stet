@@ -27,7 +27,7 @@ pub type App {
     @replay.texts() == (old @replay).texts() and @known == old @known
   }
   // What's kept is never stale.
-  claim if @suggestions is some(kept) { kept == suggest(@replay) }
+  claim if @suggestions is some(kept) { kept == suggest(@replay, none) }
   claim if @known_replay is some(kept) { kept.layout == @known and kept.texts() == @replay.texts() }
   claim if @comparison is some(kept) { @known_replay is some(known) and kept.is_of(known, @replay) }
 
@@ -74,10 +74,10 @@ pub fn App.mark_or_exchange(edit self) {
 pub fn App.unmark(edit self) { @marked = none }
 
 pub fn App.suggest_swaps(edit self) -> List<Suggestion> {
-  claim identical(@replay, old @replay) and result == suggest(@replay)
+  claim identical(@replay, old @replay) and result == suggest(@replay, none)
 
   if @suggestions is some(suggestions) { return suggestions }
-  suggestions = suggest(@replay)
+  suggestions = suggest(@replay, none)
   @suggestions = suggestions
   suggestions
 }

@@ -21,7 +21,7 @@ test "the figures follow every edit, and undo leads back to the start" (steps: L
   for step in steps {
     app.apply(step)
     expect app.replay.value == Replay(app.replay.layout, messages)
-    expect app.suggest_swaps() == suggest(app.replay)
+    expect app.suggest_swaps() == suggest(app.replay, none)
     expect app.compare_with_known().value == compare(Replay(standard(), messages), app.replay)
   }
 

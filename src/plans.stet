@@ -31,7 +31,7 @@ fn best_fitting(replay: Replay, known: Layout, max_changed: Int) -> Swap? {
     changed_cells(known, swapped).size <= max_changed and improves_on(replay, swapped)
   }
 
-  for candidate in improvements(replay) {
+  for candidate in improvements(replay, none) {
     fits = changed_cells(known, replay.layout.swapped(candidate.swap)).size <= max_changed
     if fits and keeps_reach(replay, candidate.swap) {
       proof swap_improves(replay, candidate)

@@ -53,7 +53,7 @@ test "a plan takes a swap that isn't among those shown, if only that one fits" {
   start = Replay(standard(), team_sample())
   planned = plan(start, standard(), 2) else panic("two Hebrew letters can be swapped")
   expect count_changed(standard(), planned.layout) == 2
-  expect suggest(start).all(shown => standard().swapped(shown.swap) != planned.layout)
+  expect suggest(start, none).all(shown => standard().swapped(shown.swap) != planned.layout)
 }
 
 test "a layout that's over the limit gets a plan only if one swap brings it within" {
@@ -64,7 +64,7 @@ test "a layout that's over the limit gets a plan only if one swap brings it with
 
 test "with no real limit, capitals and digits stay together and nothing is left to suggest" {
   planned = plan(Replay(standard(), team_sample()), standard(), 440) else panic("swaps fit")
-  expect planned.totals.effort < 2550 and suggest(planned) == []
+  expect planned.totals.effort < 2550 and suggest(planned, none) == []
   for char in "ABCDEFGHIJKLMNOPQRSTUVWXYZ0123456789".chars {
     keys = Key.all.filter(key => {
       layers.count(layer => planned.layout.action(key, layer) == :character(char)) == 2

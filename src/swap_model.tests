@@ -119,6 +119,21 @@ pub fn savings(replay: Replay) -> List<(Swap, Int)> {
   found
 }
 
+// Whether the two layouts have the same thing in every cell of the locked language.
+pub fn is_left_alone(before: Layout, after: Layout, locked: Language?) -> Bool {
+  layers.filter(layer => layer.language == locked).all(layer => {
+    Key.all.all(key => after.action(key, layer) == before.action(key, layer))
+  })
+}
+
+// The savings of just those swaps that are for an unlocked language, and leave the locked one
+// alone.
+pub fn allowed_savings(replay: Replay, locked: Language?) -> List<(Swap, Int)> {
+  savings(replay).filter(((swap, _)) => {
+    swap.language != locked and is_left_alone(replay.layout, swapped(replay.layout, swap), locked)
+  })
+}
+
 // Many of its cells are shared, and some of its modifiers are free to move.
 pub fn random_layout(edit rng: random.Rng) -> Layout {
   var layout = model.random_layout(edit rng)

@@ -36,14 +36,14 @@ pub spec fn keeps_pinned_keys(before: Layout, after: Layout) -> Bool {
 }
 
 // The best comes first. No two of one language share a key.
-pub fn suggest(replay: Replay) -> List<Suggestion> {
+pub fn suggest(replay: Replay, locked: Language?) -> List<Suggestion> {
   claim every suggestion in result { avoids_pins(replay.layout, suggestion.swap) }
   claim every suggestion in result { keeps_availability(replay.layout, suggestion.swap) }
   claim every suggestion in result { suggestion.is_counted_for(replay) }
   claim result.size <= 10
 
   var chosen = List<Suggestion>()
-  for candidate in improvements(replay) {
+  for candidate in improvements(replay, locked) {
     if chosen.size == max_suggestions { break }
     if chosen.any(earlier => overlap(earlier.swap, candidate.swap)) { continue }
     if keeps_reach(replay, candidate.swap) { chosen.push(candidate) }
@@ -53,15 +53,21 @@ pub fn suggest(replay: Replay) -> List<Suggestion> {
 }
 
 // Whichever suggestion is taken, a pinned key stays pinned, and does what it did on every layer.
-pub proof fn pinned_keys_stay(replay: Replay, suggestion: Suggestion, key: Key, layer: Layer) {
-  claim if suggest(replay).has(suggestion) and replay.layout.is_pinned(key) {
+pub proof fn pinned_keys_stay(
+  replay: Replay,
+  locked: Language?,
+  suggestion: Suggestion,
+  key: Key,
+  layer: Layer,
+) {
+  claim if suggest(replay, locked).has(suggestion) and replay.layout.is_pinned(key) {
     swapped = replay.layout.swapped(suggestion.swap)
     swapped.is_pinned(key) and swapped.action(key, layer) == replay.layout.action(key, layer)
   }
 }
 
 // The best comes first. `keeps_reach` is slow, so that's left for those that would be chosen.
-pub fn improvements(replay: Replay) -> List<Suggestion> {
+pub fn improvements(replay: Replay, locked: Language?) -> List<Suggestion> {
   claim every suggestion in result { avoids_pins(replay.layout, suggestion.swap) }
   claim every suggestion in result { suggestion.is_counted_for(replay) }
 
@@ -72,6 +78,7 @@ pub fn improvements(replay: Replay) -> List<Suggestion> {
     for index, first in movable {
       for second in movable[index + 1..] {
         swap = Swap { language, first, second }
+        if not obeys_lock(replay.layout, swap, locked) { continue }
         saving = saving_from(replay.layout, swap, usage) else continue
         if saving > 0 { found.push(Suggestion { swap, saving }) }
       }
@@ -79,6 +86,16 @@ pub fn improvements(replay: Replay) -> List<Suggestion> {
   }
 
   found.sorted_by(suggestion => -suggestion.saving)
+}
+
+// Being for the other language isn't enough, since an English swap takes shared cells along.
+pub fn obeys_lock(layout: Layout, swap: Swap, locked: Language?) -> Bool {
+  language = locked else return true
+  swap.language != language and Level.all.all(level => {
+    layer = Layer { language, level }
+    not layout.trades(swap, layer)
+      or layout.action(swap.first, layer) == layout.action(swap.second, layer)
+  })
 }
 
 // Returns none if one of the present strokes couldn't follow its keys.

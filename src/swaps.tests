@@ -9,7 +9,7 @@ test "the commonest character goes to the easiest key that isn't pinned" {
   var layout = layout_of(["= en a", "= en+shift A", "= he alef", "Q en b", "R en c"])
   for key in Key.all { layout.set_pinned(key, not key is :equals | :q | :r) }
   swap = Swap { language: :english, first: :equals, second: :r }
-  expect suggest(Replay(layout, ["aab"])) == [Suggestion { swap, saving: 2 * (9 - 3) }]
+  expect suggest(Replay(layout, ["aab"]), none) == [Suggestion { swap, saving: 2 * (9 - 3) }]
 
   var expected = layout_of(["R en a", "R en+shift A", "= he alef", "Q en b", "= en c"])
   for key in Key.all { expected.set_pinned(key, layout.is_pinned(key)) }
@@ -20,12 +20,12 @@ test "a swap counts a message that starts in Hebrew as Hebrew" {
   var layout = layout_of(["Caps en Switch", "= he alef"])
   for key in Key.all { layout.set_pinned(key, not key is :equals | :f) }
   swap = Swap { language: :hebrew, first: :equals, second: :f }
-  expect suggest(Replay(layout, ["\u{5d0}", "\u{5d0}"]))
+  expect suggest(Replay(layout, ["\u{5d0}", "\u{5d0}"]), none)
     == [Suggestion { swap, saving: 2 * (9 - 1) }]
 }
 
 test "nothing is suggested if nothing would help" {
-  expect suggest(Replay(layout_of(["F en a"]), ["aaa"])) == []
+  expect suggest(Replay(layout_of(["F en a"]), ["aaa"]), none) == []
 }
 
 test "a suggestion saves what it promised, loses no message and leaves pinned keys alone" {
@@ -34,7 +34,7 @@ test "a suggestion saves what it promised, loses no message and leaves pinned ke
     var layout = model.random_layout(edit rng)
     for key in Key.all { layout.set_pinned(key, rng.below(2) == 0) }
     before = Replay(layout, model.random_sample(edit rng))
-    for suggestion in suggest(before) {
+    for suggestion in suggest(before, none) {
       tried_count += 1
       after = Replay(layout.swapped(suggestion.swap), before.texts())
       expect before.totals.effort - after.totals.effort >= suggestion.saving > 0
@@ -49,8 +49,9 @@ test "a suggestion saves what it promised, loses no message and leaves pinned ke
 }
 
 // Takes the best swap that's left, up to ten times, and rules out those that share a key with it.
-fn plain_suggestions(replay: Replay) -> List<Suggestion> {
-  var left = swap_model.savings(replay).map(((swap, saving)) => Suggestion { swap, saving })
+fn plain_suggestions(replay: Replay, locked: Language?) -> List<Suggestion> {
+  var left =
+    swap_model.allowed_savings(replay, locked).map(((swap, saving)) => Suggestion { swap, saving })
   var chosen = List<Suggestion>()
   while chosen.size < 10 and left.find_min_by(next => -next.saving) is some(at) {
     best = left.remove(at)
@@ -73,8 +74,12 @@ test "the suggestions are the ten best that share no key" {
   for round in 0..20 {
     for key in Key.all { layout.set_pinned(key, rng.below(20) < round) }
     replay = Replay(layout, ["Éxtra ßß, my \u{5d8}\u{5e0}\u{5bc}\u{5e4} 1=6\n", "\u{5d0}Yy", "ñ"])
-    suggestions = suggest(replay)
-    expect suggestions == plain_suggestions(replay)
+    suggestions = suggest(replay, none)
+    expect suggestions == plain_suggestions(replay, none)
+    for locked in Language.all {
+      expect suggest(replay, locked) == plain_suggestions(replay, locked)
+    }
+
     sizes.push(suggestions.size)
   }
 
@@ -86,8 +91,8 @@ test "with shared cells and free modifiers, swaps follow the model and do no har
   var rng = random.new(13), tried_count = 0, refused_count = 0
   for _ in 0..1500 {
     before = Replay(swap_model.random_layout(edit rng), model.random_sample(edit rng))
-    suggestions = suggest(before)
-    expect suggestions == plain_suggestions(before)
+    suggestions = suggest(before, none)
+    expect suggestions == plain_suggestions(before, none)
     for suggestion in suggestions {
       tried_count += 1
       after = Replay(before.layout.swapped(suggestion.swap), before.texts())
@@ -108,5 +113,48 @@ test "a swap is refused if it would change whether an unused cell is available" 
   cells: List<Str> = ["Caps en Switch", "= he Shift", "J he+shift alef", "Q en Shift", "W en Shift"]
   var layout = layout_of(cells + ["{key} en+shift x", "{key} he+shift x"])
   for other in Key.all { layout.set_pinned(other, not other is :equals | :f) }
-  expect suggest(Replay(layout, ["\u{5d0}"])).size == if key == "Q" { 1 } else { 0 }
+  expect suggest(Replay(layout, ["\u{5d0}"]), none).size == if key == "Q" { 1 } else { 0 }
+}
+
+test "with a language locked, swaps follow the model, leave it alone and do no harm" {
+  set_time_limit(120s)
+  locked = each(Language.all)
+  var rng = random.new(15), tried_count = 0
+  for _ in 0..1500 {
+    before = Replay(swap_model.random_layout(edit rng), model.random_sample(edit rng))
+    suggestions = suggest(before, locked)
+    expect suggestions == plain_suggestions(before, locked)
+    for suggestion in suggestions {
+      tried_count += 1
+      after = Replay(before.layout.swapped(suggestion.swap), before.texts())
+      expect swap_model.is_left_alone(before.layout, after.layout, locked)
+      expect swap_model.is_harmless(before, after)
+    }
+  }
+
+  expect tried_count > 100
+}
+
+fn on_equals_and_f(cells: [Str]) -> Layout {
+  var layout = layout_of(cells)
+  for key in Key.all { layout.set_pinned(key, not key is :equals | :f) }
+  layout
+}
+
+test "with Hebrew locked, an English swap is left out if a shared cell would change Hebrew" {
+  (key, level): (Str, Str) = (each("=", "F"), each("+shift", "+altgr", "+both"))
+  replay = Replay(on_equals_and_f(["= en a", "{key} en{level} x", "{key} he{level} x"]), ["a"])
+  expect suggest(replay, none).size == 1 and suggest(replay, :hebrew) == []
+}
+
+test "with Hebrew locked, a shared cell may be traded for the same thing" {
+  replay = Replay(on_equals_and_f(["= en a", "= he a", "F en b", "F he a"]), ["a"])
+  swap = Swap { language: :english, first: :equals, second: :f }
+  expect suggest(replay, :hebrew) == [Suggestion { swap, saving: 9 - 1 }]
+}
+
+test "with English locked, no English swap is suggested, even one that changes only Hebrew" {
+  layout = on_equals_and_f(["Caps en Switch", "= en a", "= he alef", "F en a", "F he a"])
+  replay = Replay(layout, ["\u{5d0}"])
+  expect suggest(replay, none).size == 1 and suggest(replay, :english) == []
 }

@@ -94,14 +94,19 @@ pub proof fn swap_is_harmless(before: Replay, swap: Swap, after: Replay) {
 }
 
 // `after` is the sample as it's retyped once the suggestion is taken.
-pub proof fn suggestions_keep_their_word(before: Replay, suggestion: Suggestion, after: Replay) {
+pub proof fn suggestions_keep_their_word(
+  before: Replay,
+  locked: Language?,
+  suggestion: Suggestion,
+  after: Replay,
+) {
   require after.layout == before.layout.swapped(suggestion.swap) and after.texts() == before.texts()
-  claim if suggest(before).has(suggestion) { is_harmless(before, after) }
-  claim if suggest(before).has(suggestion) {
+  claim if suggest(before, locked).has(suggestion) { is_harmless(before, after) }
+  claim if suggest(before, locked).has(suggestion) {
     before.totals.effort - after.totals.effort >= suggestion.saving > 0
   }
 
-  if suggest(before).has(suggestion) {
+  if suggest(before, locked).has(suggestion) {
     swap_is_harmless(before, suggestion.swap, after)
     swap_saves_what_it_says(before, suggestion, after)
   }
