@@ -97,7 +97,7 @@ pub fn App.make_plan(edit self, max_changed: Int) -> Bool {
     identical(self, old self)
   }
 
-  planned = plan(@replay, @known, max_changed) else return false
+  planned = plan(@replay, @known, max_changed, none) else return false
   @history.push(Frozen.of(@replay.layout))
   @adopt(planned)
   true

@@ -1,6 +1,6 @@
 // A plan is a series of swaps, which leaves the team no more to relearn than the designer allows.
 import ./changes { changed_cells }
-import ./layout { Layout, Swap }
+import ./layout { Language, Layout, Swap }
 import ./replay { Replay }
 import ./swaps {
   Suggestion, avoids_pins, improvements, is_harmless, keeps_availability, keeps_pinned_keys,
@@ -8,30 +8,30 @@ import ./swaps {
 }
 
 // Takes the fitting swap that saves most until none fits. Returns none if none fits at the start.
-pub fn plan(start: Replay, known: Layout, max_changed: Int) -> Replay? {
+pub fn plan(start: Replay, known: Layout, max_changed: Int, locked: Language?) -> Replay? {
   claim if result is some(planned) {
     is_better(start, planned) and changed_cells(known, planned.layout).size <= max_changed
   }
 
-  var layout = start.layout.swapped(try best_fitting(start, known, max_changed))
+  var layout = start.layout.swapped(try best_fitting(start, known, max_changed, locked))
   texts = start.texts()
   loop {
     invariant changed_cells(known, layout).size <= max_changed and improves_on(start, layout)
 
     replay = Replay(layout, texts)
-    swap = best_fitting(replay, known, max_changed) else return replay
+    swap = best_fitting(replay, known, max_changed, locked) else return replay
     layout = layout.swapped(swap)
     proof improvements_add_up(start, replay, layout)
   }
 }
 
-fn best_fitting(replay: Replay, known: Layout, max_changed: Int) -> Swap? {
+fn best_fitting(replay: Replay, known: Layout, max_changed: Int, locked: Language?) -> Swap? {
   claim if result is some(swap) {
     swapped = replay.layout.swapped(swap)
     changed_cells(known, swapped).size <= max_changed and improves_on(replay, swapped)
   }
 
-  for candidate in improvements(replay, none) {
+  for candidate in improvements(replay, locked) {
     fits = changed_cells(known, replay.layout.swapped(candidate.swap)).size <= max_changed
     if fits and keeps_reach(replay, candidate.swap) {
       proof swap_improves(replay, candidate)

@@ -12,10 +12,10 @@ fn count_changed(known: Layout, layout: Layout) -> Int {
 }
 
 // In a tie, this takes the swap that comes first, as `plan` happens to.
-fn plain_plan(start: Replay, known: Layout, max_changed: Int) -> Layout {
+fn plain_plan(start: Replay, known: Layout, max_changed: Int, locked: Language?) -> Layout {
   var replay = copy start
   loop {
-    fitting = swap_model.savings(replay).filter(((swap, _)) => {
+    fitting = swap_model.allowed_savings(replay, locked).filter(((swap, _)) => {
       count_changed(known, swap_model.swapped(replay.layout, swap)) <= max_changed
         and swap_model.keeps_reach(replay, swap)
     })
@@ -27,6 +27,7 @@ fn plain_plan(start: Replay, known: Layout, max_changed: Int) -> Layout {
 
 test "a plan follows the model, lowers the effort, keeps to its limit and does no harm" {
   set_time_limit(120s)
+  locked: Language? = each(none, :english, :hebrew)
   var rng = random.new(14), planned_count = 0
   for _ in 0..1000 {
     start = Replay(swap_model.random_layout(edit rng), model.random_sample(edit rng))
@@ -37,33 +38,34 @@ test "a plan follows the model, lowers the effort, keeps to its limit and does n
 
     max_changed = rng.below(40)
 
-    planned = plan(start, known, max_changed)
-    expect (planned?.layout else start.layout) == plain_plan(start, known, max_changed)
+    planned = plan(start, known, max_changed, locked)
+    expect (planned?.layout else start.layout) == plain_plan(start, known, max_changed, locked)
     after = planned else continue
     planned_count += 1
     expect after.totals.effort < start.totals.effort
     expect count_changed(known, after.layout) <= max_changed
     expect swap_model.is_harmless(start, after)
+    expect swap_model.is_left_alone(start.layout, after.layout, locked)
   }
 
-  expect planned_count > 200
+  expect planned_count > if locked is none { 200 } else { 50 }
 }
 
 test "a plan takes a swap that isn't among those shown, if only that one fits" {
   start = Replay(standard(), team_sample())
-  planned = plan(start, standard(), 2) else panic("two Hebrew letters can be swapped")
+  planned = plan(start, standard(), 2, none) else panic("two Hebrew letters can be swapped")
   expect count_changed(standard(), planned.layout) == 2
   expect suggest(start, none).all(shown => standard().swapped(shown.swap) != planned.layout)
 }
 
 test "a layout that's over the limit gets a plan only if one swap brings it within" {
   known = layout_of(["F en a", "J en b"])
-  expect plan(Replay(layout_of(["= en a", "J en b"]), ["ab"]), known, 0)?.layout == known
-  expect plan(Replay(layout_of(["= en a", "Q en b"]), ["ab"]), known, 0) is none
+  expect plan(Replay(layout_of(["= en a", "J en b"]), ["ab"]), known, 0, none)?.layout == known
+  expect plan(Replay(layout_of(["= en a", "Q en b"]), ["ab"]), known, 0, none) is none
 }
 
 test "with no real limit, capitals and digits stay together and nothing is left to suggest" {
-  planned = plan(Replay(standard(), team_sample()), standard(), 440) else panic("swaps fit")
+  planned = plan(Replay(standard(), team_sample()), standard(), 440, none) else panic("swaps fit")
   expect planned.totals.effort < 2550 and suggest(planned, none) == []
   for char in "ABCDEFGHIJKLMNOPQRSTUVWXYZ0123456789".chars {
     keys = Key.all.filter(key => {
@@ -71,5 +73,21 @@ test "with no real limit, capitals and digits stay together and nothing is left 
     })
 
     expect keys.size == 1
+  }
+}
+
+test "changed cells in the locked language count toward the limit" {
+  known = layout_of(["Caps en Switch", "= he alef"])
+  start = Replay(layout_of(["Caps en Switch", "= he alef", "Q en a"]), ["\u{5d0}"])
+  expect plan(start, known, 2, :english) is none
+  expect plan(start, known, 3, :english) is not none
+}
+
+test "with Hebrew locked, a plan moves no letter or digit of the standard layout" {
+  planned =
+    plan(Replay(standard(), team_sample()), standard(), 440, :hebrew) else panic("swaps fit")
+  for cell in changed_cells(standard(), planned.layout) {
+    expect cell.layer.language is :english
+    expect standard().at(cell) is not :character('a'..='z' | 'A'..='Z' | '0'..='9')
   }
 }
