@@ -1,7 +1,7 @@
 // The designer's session, and what they can do in it. This module knows nothing about the screen.
 import ./board { Key, key_count }
 import ./changes { Comparison, changed_cells, compare }
-import ./layout { Action, Cell, Layout, Swap, layers }
+import ./layout { Action, Cell, Language, Layout, Swap, layers }
 import ./plans { is_better, plan }
 import ./replay { Replay, Totals }
 import ./swaps { Suggestion, avoids_pins, keeps_pinned_keys, suggest }
@@ -14,6 +14,8 @@ pub type App {
   pub readonly cursor: Cell = Cell { key: :q, layer: layers[0] },
   // The first of two cells that are to be exchanged.
   pub readonly marked: Cell? = none,
+  // The language that suggestions and plans leave alone.
+  pub readonly locked: Language? = none,
   // The totals before the last edit, if they were for the same messages.
   pub readonly earlier_totals: Totals? = none,
   history: List<Frozen<Layout>> = [],
@@ -27,7 +29,7 @@ pub type App {
     @replay.texts() == (old @replay).texts() and @known == old @known
   }
   // What's kept is never stale.
-  claim if @suggestions is some(kept) { kept == suggest(@replay, none) }
+  claim if @suggestions is some(kept) { kept == suggest(@replay, @locked) }
   claim if @known_replay is some(kept) { kept.layout == @known and kept.texts() == @replay.texts() }
   claim if @comparison is some(kept) { @known_replay is some(known) and kept.is_of(known, @replay) }
 
@@ -73,11 +75,21 @@ pub fn App.mark_or_exchange(edit self) {
 
 pub fn App.unmark(edit self) { @marked = none }
 
+pub fn App.cycle_lock(edit self) {
+  @locked = match @locked {
+    none => :english
+    some(:english) => :hebrew
+    some(:hebrew) => none
+  }
+
+  @suggestions = none
+}
+
 pub fn App.suggest_swaps(edit self) -> List<Suggestion> {
-  claim identical(@replay, old @replay) and result == suggest(@replay, none)
+  claim identical(@replay, old @replay) and result == suggest(@replay, @locked)
 
   if @suggestions is some(suggestions) { return suggestions }
-  suggestions = suggest(@replay, none)
+  suggestions = suggest(@replay, @locked)
   @suggestions = suggestions
   suggestions
 }
@@ -97,7 +109,7 @@ pub fn App.make_plan(edit self, max_changed: Int) -> Bool {
     identical(self, old self)
   }
 
-  planned = plan(@replay, @known, max_changed, none) else return false
+  planned = plan(@replay, @known, max_changed, @locked) else return false
   @history.push(Frozen.of(@replay.layout))
   @adopt(planned)
   true

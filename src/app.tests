@@ -1,7 +1,7 @@
 import random
 import ./plain_table { standard }
 
-type Step = move(i8, i8) | assign(Action) | pin | exchange | undo
+type Step = move(i8, i8) | assign(Action) | pin | exchange | undo | lock
 
 const messages: List<Text> = ["quick `É`\n", "\u{5d0} ~"]
 
@@ -12,6 +12,7 @@ fn App.apply(edit self, step: Step) {
     :pin => @toggle_pin()
     :exchange => @mark_or_exchange()
     :undo => @undo()
+    :lock => @cycle_lock()
   }
 }
 
@@ -21,7 +22,7 @@ test "the figures follow every edit, and undo leads back to the start" (steps: L
   for step in steps {
     app.apply(step)
     expect app.replay.value == Replay(app.replay.layout, messages)
-    expect app.suggest_swaps() == suggest(app.replay, none)
+    expect app.suggest_swaps() == suggest(app.replay, app.locked)
     expect app.compare_with_known().value == compare(Replay(standard(), messages), app.replay)
   }
 
@@ -45,6 +46,7 @@ data PlainSession {
   column: Int = 0,
   marked: Int? = none,
   past: List<Table> = [],
+  lock_presses: Int = 0,
 }
 
 fn PlainSession.apply(edit self, step: Step) {
@@ -60,6 +62,7 @@ fn PlainSession.apply(edit self, step: Step) {
       @marked = here
     }
     :undo => if @past.pop() is some(earlier) { @table = earlier }
+    :lock => @lock_presses += 1
   }
 
   if step != :undo and @table != before { @past.push(before) }
@@ -71,11 +74,12 @@ test "each edit and undo does what it would to a plain table" {
   var plain = PlainSession { table: table_of(standard()), row: Int(Key.q) }
   for _ in 0..400 {
     move = Step.move(i8(rng.below(61) - 30), i8(rng.below(9) - 4))
-    steps: List<Step> = [move, :assign(:empty), :assign(:shift), :pin, :exchange, :undo]
+    steps: List<Step> = [move, :assign(:empty), :assign(:shift), :pin, :exchange, :undo, :lock]
     step = steps[rng.below(steps.size)]
     app.apply(step)
     plain.apply(step)
     expect table_of(app.replay.layout) == plain.table
     expect app.cursor == Cell { key: Key.all[plain.row], layer: layers[plain.column] }
+    expect (app.locked?.label else "none") == ["none", "English", "Hebrew"][plain.lock_presses % 3]
   }
 }

@@ -25,6 +25,15 @@ pub fn show(edit app: App, edit state: State) {
     false
   })
 
+  if ui.is_pressed(:char('l'), help: "lock") {
+    app.cycle_lock()
+    state.selected = 0
+  }
+
+  if app.locked is some(language) {
+    ui.label("{language.label} is locked.", style: styles.notice)
+  }
+
   suggestions = app.suggest_swaps()
   if suggestions.is_empty() {
     ui.text("No swap of unpinned keys was found to save effort.")

@@ -277,6 +277,7 @@ test "no keys at any size put a Hebrew character on the screen" (
     "\x1b",
     "\x7f",
     "a",
+    "l",
     "x",
     "p",
     "u",
