@@ -4,7 +4,9 @@ import ./changes { Comparison, changed_cells, compare }
 import ./layout { Action, Cell, Language, Layout, Swap, layers }
 import ./plans { is_better, plan }
 import ./replay { Replay, Totals }
-import ./swaps { Suggestion, avoids_pins, keeps_pinned_keys, suggest }
+import ./swaps {
+  Suggestion, avoids_pins, keeps_locked_cells, keeps_pinned_keys, obeys_lock, suggest,
+}
 
 pub type App {
   // The layout is kept only inside its replay, so the figures can't be for some other layout.
@@ -76,6 +78,9 @@ pub fn App.mark_or_exchange(edit self) {
 pub fn App.unmark(edit self) { @marked = none }
 
 pub fn App.cycle_lock(edit self) {
+  // A lock isn't an edit.
+  claim identical(@replay, old @replay) and identical(@history, old @history)
+
   @locked = match @locked {
     none => :english
     some(:english) => :hebrew
@@ -86,7 +91,8 @@ pub fn App.cycle_lock(edit self) {
 }
 
 pub fn App.suggest_swaps(edit self) -> List<Suggestion> {
-  claim identical(@replay, old @replay) and result == suggest(@replay, @locked)
+  claim identical(@replay, old @replay) and @locked == old @locked
+  claim result == suggest(@replay, @locked)
 
   if @suggestions is some(suggestions) { return suggestions }
   suggestions = suggest(@replay, @locked)
@@ -95,8 +101,9 @@ pub fn App.suggest_swaps(edit self) -> List<Suggestion> {
 }
 
 pub fn App.swap_keys(edit self, swap: Swap) {
-  proved require avoids_pins(@replay.layout, swap)
+  proved require avoids_pins(@replay.layout, swap) and obeys_lock(@replay.layout, swap, @locked)
   claim keeps_pinned_keys(old @replay.layout, @replay.layout)
+  claim @locked == old @locked and keeps_locked_cells(old @replay.layout, @replay.layout, @locked)
 
   @change_to(@replay.layout.swapped(swap))
 }
@@ -108,6 +115,8 @@ pub fn App.make_plan(edit self, max_changed: Int) -> Bool {
   } else {
     identical(self, old self)
   }
+
+  claim @locked == old @locked and keeps_locked_cells(old @replay.layout, @replay.layout, @locked)
 
   planned = plan(@replay, @known, max_changed, @locked) else return false
   @history.push(Frozen.of(@replay.layout))

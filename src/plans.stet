@@ -3,8 +3,8 @@ import ./changes { changed_cells }
 import ./layout { Language, Layout, Swap }
 import ./replay { Replay }
 import ./swaps {
-  Suggestion, avoids_pins, improvements, is_harmless, keeps_availability, keeps_pinned_keys,
-  keeps_reach, keeps_shared_cells, swap_is_harmless, swap_saves_what_it_says,
+  Suggestion, avoids_pins, improvements, is_harmless, keeps_availability, keeps_locked_cells,
+  keeps_pinned_keys, keeps_reach, keeps_shared_cells, swap_is_harmless, swap_saves_what_it_says,
 }
 
 // Takes the fitting swap that saves most until none fits. Returns none if none fits at the start.
@@ -13,10 +13,13 @@ pub fn plan(start: Replay, known: Layout, max_changed: Int, locked: Language?) -
     is_better(start, planned) and changed_cells(known, planned.layout).size <= max_changed
   }
 
+  claim if result is some(planned) { keeps_locked_cells(start.layout, planned.layout, locked) }
+
   var layout = start.layout.swapped(try best_fitting(start, known, max_changed, locked))
   texts = start.texts()
   loop {
     invariant changed_cells(known, layout).size <= max_changed and improves_on(start, layout)
+    invariant keeps_locked_cells(start.layout, layout, locked)
 
     replay = Replay(layout, texts)
     swap = best_fitting(replay, known, max_changed, locked) else return replay
@@ -28,7 +31,9 @@ pub fn plan(start: Replay, known: Layout, max_changed: Int, locked: Language?) -
 fn best_fitting(replay: Replay, known: Layout, max_changed: Int, locked: Language?) -> Swap? {
   claim if result is some(swap) {
     swapped = replay.layout.swapped(swap)
-    changed_cells(known, swapped).size <= max_changed and improves_on(replay, swapped)
+    changed_cells(known, swapped).size <= max_changed
+      and improves_on(replay, swapped)
+      and keeps_locked_cells(replay.layout, swapped, locked)
   }
 
   for candidate in improvements(replay, locked) {

@@ -35,9 +35,17 @@ pub spec fn keeps_pinned_keys(before: Layout, after: Layout) -> Bool {
   }
 }
 
+// Every cell of the locked language, if there is one, holds what it did.
+pub spec fn keeps_locked_cells(before: Layout, after: Layout, locked: Language?) -> Bool {
+  every key: Key, layer: Layer {
+    if layer.language == locked { after.action(key, layer) == before.action(key, layer) }
+  }
+}
+
 // The best comes first. No two of one language share a key.
 pub fn suggest(replay: Replay, locked: Language?) -> List<Suggestion> {
   claim every suggestion in result { avoids_pins(replay.layout, suggestion.swap) }
+  claim every suggestion in result { obeys_lock(replay.layout, suggestion.swap, locked) }
   claim every suggestion in result { keeps_availability(replay.layout, suggestion.swap) }
   claim every suggestion in result { suggestion.is_counted_for(replay) }
   claim result.size <= 10
@@ -69,6 +77,7 @@ pub proof fn pinned_keys_stay(
 // The best comes first. `keeps_reach` is slow, so that's left for those that would be chosen.
 pub fn improvements(replay: Replay, locked: Language?) -> List<Suggestion> {
   claim every suggestion in result { avoids_pins(replay.layout, suggestion.swap) }
+  claim every suggestion in result { obeys_lock(replay.layout, suggestion.swap, locked) }
   claim every suggestion in result { suggestion.is_counted_for(replay) }
 
   usage = replay.usage.entry_list()
@@ -90,6 +99,9 @@ pub fn improvements(replay: Replay, locked: Language?) -> List<Suggestion> {
 
 // Being for the other language isn't enough, since an English swap takes shared cells along.
 pub fn obeys_lock(layout: Layout, swap: Swap, locked: Language?) -> Bool {
+  claim result
+    == (swap.language != locked and keeps_locked_cells(layout, layout.swapped(swap), locked))
+
   language = locked else return true
   swap.language != language and Level.all.all(level => {
     layer = Layer { language, level }

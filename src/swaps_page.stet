@@ -8,7 +8,7 @@ import ./figures
 import ./layout { Layout, Swap, layers }
 import ./names
 import ./styles
-import ./swaps { Suggestion, keeps_pinned_keys }
+import ./swaps { Suggestion, keeps_locked_cells, keeps_pinned_keys }
 
 const row_width = 78
 const language_width = 9
@@ -19,6 +19,7 @@ pub data State { selected: Size = 0, draft: Draft? = none, no_swap_fits: Bool = 
 
 pub fn show(edit app: App, edit state: State) {
   claim keeps_pinned_keys(old app.replay.layout, app.replay.layout)
+  claim keeps_locked_cells(old app.replay.layout, app.replay.layout, app.locked)
 
   ui.intercept_keys(_ => {
     state.no_swap_fits = false

@@ -103,6 +103,10 @@ pub proof fn suggestions_keep_their_word(
   require after.layout == before.layout.swapped(suggestion.swap) and after.texts() == before.texts()
   claim if suggest(before, locked).has(suggestion) { is_harmless(before, after) }
   claim if suggest(before, locked).has(suggestion) {
+    suggestion.swap.language != locked and keeps_locked_cells(before.layout, after.layout, locked)
+  }
+
+  claim if suggest(before, locked).has(suggestion) {
     before.totals.effort - after.totals.effort >= suggestion.saving > 0
   }
 
