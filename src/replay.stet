@@ -207,6 +207,7 @@ fn add_up(layout: Layout, usage: Usage) -> Totals {
   var totals = Totals {}
   entries = usage.entry_list()
   for index, entry in entries {
+    // Each total is its figure for the strokes that have been added so far.
     invariant every figure: Figure {
       if figure.is_total() {
         totals.figure(figure) == figure.of_usage(layout, entries[..index])

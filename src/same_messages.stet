@@ -118,8 +118,6 @@ proof fn message_has_a_match(
       prove types(b, from, strokes, texts[0].char_list())
       if at > 0 {
         put_first(b, from, next, Sequence { start: from, strokes }, sequences[..at], texts)
-      } else {
-        prove after_sequences(b, from, sequences[..at], texts[..0]) == from
       }
     }
   } else {

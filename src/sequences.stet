@@ -72,14 +72,11 @@ pub fn cheapest_sequences(repertoire: Repertoire, texts: [Text]) -> List<Sequenc
     invariant efforts[texts.size][Int(end)]
       == plus(efforts[index][Int(language)], total_effort(sequences[index..]))
 
-    spec later = sequences[index + 1..]
     if is_possible[index] {
       sequence = cheapest_sequence(repertoire, efforts[index], texts[index].char_list(), language)
       language = sequence.start
       sequences[index] = sequence
     }
-
-    prove sequences[index..] == [sequences[index]] + later
   }
 
   // The way back up leads to English, since only that has an effort before the first message.
