@@ -20,6 +20,7 @@ file. If the first file doesn't exist, you start from a copy of the known layout
 | Arrows, Page Up, Page Down | Move. Left and Right scroll a long key sequence |
 | Enter | Assigns the cell, or takes the suggested swap |
 | a | Makes a plan, on the Swaps page |
+| l | Locks English, then Hebrew instead, then neither, on the Swaps page |
 | Delete, Backspace | Clear the cell |
 | x | Marks a cell, and then exchanges it with another |
 | p | Pins or unpins the key. No suggestion or plan moves a pinned key |
@@ -58,6 +59,18 @@ has learned a layout, give it as the third file, and plan the next step from the
 
     tmp/main next.txt example/team.txt layout.txt
 
+## Plan for Hebrew alone
+While a language is *locked*, suggestions and plans are for the other one, and leave its four layers
+as they are. To keep QWERTY, start again with a layout.txt that doesn't exist yet.
+
+1. Press `4`, and `l`. The page says `English is locked.`, and lists only Hebrew swaps.
+2. Press `a`, type `6`, and Enter. The totals show `Effort 3,013 (-88)`.
+3. Press `5`. It says `6 cells changed, on 4 keys`, and each of them is on a Hebrew layer.
+
+On the Swaps page, a second `l` locks Hebrew instead, and a third lifts the lock. A lock isn't an edit,
+so `u` doesn't lift it and `s` doesn't save it. You can still edit a locked language by hand, and its
+changed cells count toward a plan's limit.
+
 ## Swaps
 A cell is *shared* if it isn't empty, and its key has the same thing on that level in the other
 language, as digits and capitals do. Swaps keep those together, though you can separate them by hand.
@@ -65,6 +78,8 @@ language, as digits and capitals do. Swaps keep those together, though you can s
 - An English swap trades two keys' English cells. On a level where either key's cell is shared, their
   Hebrew cells trade too.
 - A Hebrew swap trades their Hebrew cells, except on such a level.
+- While Hebrew is locked, an English swap is left out if it would change a Hebrew cell. The standard
+  layout shares every capital and digit, so that leaves only a few punctuation keys to swap.
 - A suggestion lists what would move. None puts anything out of reach, or brings it into reach.
 
 ## The table
@@ -123,7 +138,8 @@ cover calls that return: overflow and indexes are checked at run time.
 | A cell counts as available exactly when some keys lead to it from English, and a character in such a cell can be typed. Every other cell that isn't empty gets the red, struck-out style. | Drawing the table with those styles. |
 | A character that's blamed for an impossible message is in that message, and no keys type it by itself. | That nothing else is to blame, the counts and line numbers, and "needs a switch back". |
 | A stroke's effort and awkwardness follow the rules above. The totals of effort, strokes, awkward strokes, switches and each key's presses are those of the present layout's sequences. | Each key's finger and reach, the fingers' shares, the count of messages, the change since the last edit, and putting each number by its label. |
-| Nothing that's suggested, taken or planned on the Swaps page changes a pinned key, on any layer. After a suggested swap or a plan, whatever was shared is still shared on some key, and the same messages are possible. A suggestion saves at least what it says, and what's in the table is available afterward just if it was before. There are at most ten suggestions, and they're for the present layout. | That swaps are found at all, their order, which cells they trade and list, and that Enter takes the selected one. That a thing that was shared on two keys is still shared on both. |
+| Nothing that's suggested, taken or planned on the Swaps page changes a pinned key, on any layer. After a suggested swap or a plan, whatever was shared is still shared on some key, and the same messages are possible. A suggestion saves at least what it says, and what's in the table is available afterward just if it was before. There are at most ten suggestions, and they're for the present layout and lock. | That swaps are found at all, their order, which cells they trade and list, and that Enter takes the selected one. That a thing that was shared on two keys is still shared on both. |
+| No suggested swap or plan changes a cell of the language that's locked, and every suggestion is for the other language. Changing the lock leaves the layout, its figures and the edits to undo as they were. | That the other language's best swaps are still found, which language `l` locks, saying so on the page, and that the lock lasts through edits, undo and saves. |
 | A plan that changes anything lowers the effort, and leaves no more changed cells than its limit. One that finds no swap changes nothing. | Reading the limit, that each swap is the best that fits, that the plan goes on until none does, and that one `u` undoes it. |
 | The changed cells are exactly those that differ from the known layout's, once each and in the table's order. No edit changes the known layout. The comparison is for the present layout, and has the right lost and gained lines. Each side's totals are for a sample of just the messages that both can type, or for the whole sample if it types no others there. | Reading the known layout, counting keys and lines, and drawing the page. That those two ways give the same totals, and that no message becomes impossible in the shorter sample. |
 | After a save that fails or is refused, the layout counts as unsaved. A save clears the list of keys that the table left out just if it works. After a signal, no time limit cuts the program short. | Finding those keys and showing them, asking before you quit, and printing an unsaved layout after Ctrl-C or a signal. |

@@ -240,8 +240,9 @@ test "a lock lasts through a plan that doesn't fit, one that does, and its undo"
 
 test "a plan for Hebrew alone leaves the English swaps for later" {
   var screen = Screen(standard(), team_sample())
-  expect screen.press("4la6\r").contains("Effort 3,013")
+  expect screen.press("4la6\r").contains("Effort 3,013 (-88)")
   expect screen.press("5").contains("6 cells changed, on 4 keys")
+  expect changed_labels(screen).all(label => label.contains(" in he"))
 
   text = screen.press("u4a440\r")
   expect screen.state.app.replay.totals.effort < 2920
