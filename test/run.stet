@@ -88,6 +88,24 @@ fn plan_and_save() {
   if not exec.wait_for_end(child) is :exited(0) { panic("it didn't end cleanly") }
 }
 
+// The lock is gone when the program starts again, so there one l locks English and not Hebrew.
+fn lock_and_plan() {
+  for _ in 0..2 {
+    child = start()
+    terminal = Exec.stream(child, :input) else panic("it has no terminal")
+    var screen = tui.Pane.new(80, 24, 0)
+    wait_for(terminal, edit screen, "Impossible: q")
+    terminal.add("4l".bytes)
+    wait_for(terminal, edit screen, "English is locked.")
+    terminal.add("a440\r".bytes)
+    wait_for(terminal, edit screen, "No swap of unpinned keys")
+    terminal.add("sq".bytes)
+
+    _ = read_to_end(terminal)
+    if not exec.wait_for_end(child) is :exited(0) { panic("it didn't end cleanly") }
+  }
+}
+
 // Each p retypes the sample. The pause makes that as slow as a far larger sample would.
 fn stop_while_busy() {
   child = start()
@@ -113,4 +131,5 @@ fn main() {
   stop_while_busy()
   edit_and_save()
   plan_and_save()
+  lock_and_plan()
 }
