@@ -127,24 +127,46 @@ twice costs 6 more. That, or a reach of two keys or more, makes the stroke *awkw
 - Closing the terminal loses unsaved edits.
 
 ## What's proved, and what's tested
-These are proved for every layout and sample, of the keyboard that src/typing.stet describes. They
-cover calls that return: overflow and indexes are checked at run time.
+The rules below are proved for every layout and sample, on the keyboard that src/typing.stet describes.
+Two gaps apply to them all:
+- The proofs cover what the program works out. Reading the files, acting on the keys that you press,
+  and spelling and drawing the results are only tested, unless a rule says otherwise.
+- Overflow and indexes are checked at run time, so it isn't proved that an answer always comes.
 
-| Proved | Where the proof stops, and tests take over |
+### Typing the sample
+| Proved | Only tested |
 |-|-|
-| The messages are the lines of the sample's file, less a byte-order mark and the CR of each CR LF. Nothing that you do on a page changes them. | Reading the file, and refusing one that isn't UTF-8. |
-| Pressed in order from English, the key sequences type exactly the possible messages, and each starts in the language that it says. No other sequences for those messages, one each and in order, take less effort than the total. A message is left without one only if no way of typing the possible ones before it lets it be typed. | Which letter and accent make one character comes from Stet's Unicode library. Tests take the results apart again with that library, and check a few by hand. |
-| The strokes that are laid out for the screen are an unbroken part of the sequence, in reading order and not overlapping, each with what it does at that point. | How keys, characters and the heading are spelled, choosing the message, scrolling and drawing. A model typist follows the keys on the screen. |
-| A cell counts as available exactly when some keys lead to it from English, and a character in such a cell can be typed. Every other cell that isn't empty gets the red, struck-out style. | Drawing the table with those styles. |
-| A character that's blamed for an impossible message is in that message, and no keys type it by itself. | That nothing else is to blame, the counts and line numbers, and "needs a switch back". |
-| A stroke's effort and awkwardness follow the rules above. The totals of effort, strokes, awkward strokes, switches and each key's presses are those of the present layout's sequences. | Each key's finger and reach, the fingers' shares, the count of messages, the change since the last edit, and putting each number by its label. |
-| Nothing that's suggested, taken or planned on the Swaps page changes a pinned key, on any layer. After a suggested swap or a plan, whatever was shared is still shared on some key, and the same messages are possible. A suggestion saves at least what it says, and what's in the table is available afterward just if it was before. There are at most ten suggestions, and they're for the present layout and lock. | That swaps are found at all, their order, which cells they trade and list, and that Enter takes the selected one. That a thing that was shared on two keys is still shared on both. |
-| No suggested swap or plan changes a cell of the language that's locked, and every suggestion is for the other language. Changing the lock leaves the layout, its figures and the edits to undo as they were. | That the other language's best swaps are still found, which language `l` locks, saying so on the page, and that the lock lasts through edits, undo and saves. |
-| A plan that changes anything lowers the effort, and leaves no more changed cells than its limit. One that finds no swap changes nothing. | Reading the limit, that each swap is the best that fits, that the plan goes on until none does, and that one `u` undoes it. |
-| The changed cells are exactly those that differ from the known layout's, once each and in the table's order. No edit changes the known layout. The comparison is for the present layout, and has the right lost and gained lines. Each side's totals are for a sample of just the messages that both can type, or for the whole sample if it types no others there. | Reading the known layout, counting keys and lines, and drawing the page. That those two ways give the same totals, and that no message becomes impossible in the shorter sample. |
-| After a save that fails or is refused, the layout counts as unsaved. A save clears the list of keys that the table left out just if it works. After a signal, no time limit cuts the program short. | Finding those keys and showing them, asking before you quit, and printing an unsaved layout after Ctrl-C or a signal. |
+| The messages are the sample's lines, less a byte-order mark and the CR of each CR LF. Nothing that you do on a page changes them. | |
+| Pressed in order from English, the key sequences type exactly the possible messages. Each starts in the language that it says. | Which letter and accent make one character. That comes from Stet's Unicode library. |
+| No way of typing those messages one by one, in order, takes less effort than the total. | |
+| A message is impossible only if no way of typing the possible ones before it lets it be typed. | That "needs a switch back to English" is the right reason. |
+| A character that's blamed for a message is in that message, and no keys type it by itself. | That nothing else is to blame, and the counts and line numbers. |
+| A cell is available exactly when some keys lead to it from English, and then its character can be typed. Any other cell that isn't empty is styled red and struck out. | |
+| The part of a key sequence that's in view has its strokes in order, each with what it does. None is skipped or overlaps another. | Scrolling. |
+| A stroke's effort and awkwardness follow the rules under Effort. | Each key's finger and reach. |
+| The totals, and each key's presses, are those of the present layout's sequences. | The fingers' shares, the count of messages, and the change since the last edit. |
+
+### Swaps, plans and locks
+| Proved | Only tested |
+|-|-|
+| No swap that you take, and no plan, changes a pinned key or a cell of the locked language. | Which language `l` locks, and that the lock lasts through edits, undo and saves. |
+| Changing the lock leaves the layout, its totals and the edits to undo as they were. | |
+| There are at most ten suggestions. They're for the present layout, and none is for the locked language. | That any are found, that they're the best, their order, and which cells they trade. |
+| A suggested swap saves at least what it says, and puts nothing out of reach or into reach. | That Enter makes the selected swap, and no other change. |
+| After a suggested swap or a plan, the same messages are possible, and whatever was shared is still shared on some key. | That a thing that was shared on two keys is still shared on two. |
+| A plan that changes anything lowers the effort, and leaves no more changed cells than its limit. | That it takes the best swap that fits until none does, and that one `u` undoes it. |
+
+### Changes and saving
+| Proved | Only tested |
+|-|-|
+| The changed cells are exactly those that differ from the known layout, once each and in the table's order. No edit changes the known layout. | The count of keys. |
+| The lost messages are those that only the known layout can type, and the gained ones those that only the present layout can. | Their counts and first lines. |
+| Each layout's totals on the Changes page count no message that the other can't type. | That they're just what a sample of only the messages that both can type would give, with none left out. |
+| After a save that fails or is refused, the layout counts as unsaved. | Asking before you quit. |
+| The list of keys that the table left out is cleared by a save that works, and not by one that fails. | Finding those keys. |
+| After a signal, no time limit cuts the program short. | Printing an unsaved layout after Ctrl-C or a signal. |
 
 The rest is only tested: editing and undo, Hebrew appearing by name, and that a saved layout comes
 back as it was, even with a failing disk or two designers who save at once. The search, the available
 cells, the suggestions, plans, the comparison and editing are also compared with slow models, and the
-Hebrew names with Unicode's.
+Hebrew names with Unicode's. A model typist follows the keys on the screen.
