@@ -1,18 +1,7 @@
 // These tests run copies of the real main side by side, on a simulated machine.
-import extra/tui
-import server/scenarios { HostProcess, becomes_true, read_file, start_command }
+import server/scenarios { becomes_true, read_file }
 import ./main as program
-
-fn shows(designer: HostProcess, text: Str) -> Bool {
-  var pane = tui.Pane.new(80, 24, 0)
-  _ = pane.push(designer.terminal_output().bytes)
-  pane.frame(0).text().contains(text)
-}
-
-fn press(designer: HostProcess, keys: Str, expected: Str) {
-  designer.type_text(keys)
-  expect becomes_true(5s, () => shows(designer, expected))
-}
+import ./test_terminal { press, shows, start_designer }
 
 fn file_has(text: Str) -> Bool {
   read_file("layout.txt") is some(table) and table.contains(text)
@@ -21,7 +10,7 @@ fn file_has(text: Str) -> Bool {
 test "when two designers save at once, one is asked before replacing the other's" with scenarios {
   scenarios.run(program.main, autostart: false, files: [("sample.txt", "hi\n")], () => {
     chars: List<Text> = ["ß", "ñ"]
-    designers = chars.map(_ => start_command("layout.txt sample.txt", has_terminal: true))
+    designers = chars.map(_ => start_designer())
     for index, designer in designers { press(designer, "\r{chars[index]}\r", "unsaved edits") }
     for designer in designers { designer.type_text("s") }
     expect becomes_true(5s, () => designers.any(designer => shows(designer, "Someone else")))
