@@ -3,7 +3,7 @@ import ./layout { Layout, layers }
 import ./names
 import ./sample
 
-const team_text: Str = embed "../example/team.txt"
+pub const team_text: Str = embed "../example/team.txt"
 
 pub fn team_sample() -> List<Text> { sample.split_messages(team_text) }
 

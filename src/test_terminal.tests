@@ -21,3 +21,9 @@ pub fn press(designer: HostProcess, keys: Str, expected: Str) {
   designer.type_text(keys)
   expect becomes_true(5s, () => shows(designer, expected))
 }
+
+// Returns what the program printed once it had left its screen.
+pub fn printed(designer: HostProcess) -> Text {
+  (_, after) = designer.terminal_output().cut_text("\x1b[?1049l")
+  (after else "").replace("\r\n", "\n")
+}
