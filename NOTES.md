@@ -22,8 +22,11 @@
 9. The Changes page lists exactly the cells that differ now, and compares the two layouts on the same
    messages.
 10. No suggested swap or plan changes a cell of the language that's locked.
+11. Keys that I press while the program is busy do just what they'd do if I had waited. README.md's
+    Limits give the few that can't be told apart after Escape.
 
 ## Other rules
+- Alt with a letter counts as Escape and then that letter.
 - A message's line break is typed as `enter`. CR LF is one line break, and a byte-order mark is skipped.
 - The change in a total is shown only if the edit left the same messages possible.
 - A switch between two messages goes at the start of the second one's sequence.

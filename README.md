@@ -124,6 +124,9 @@ twice costs 6 more. That, or a reach of two keys or more, makes the stroke *awkw
 - An impossible message is left out whole, so one emoji keeps its line out of the totals and swaps.
 - Text isn't normalized, so a layout that types é doesn't thereby type e and a combining acute.
 - Only a save looks at the file again, so until then a change that's made elsewhere goes unnoticed.
+- A terminal sends an arrow or the like as Escape and then `[` or `O`, and a reply of its own as Escape
+  and then `P`, `]` or `_`. So if you press Escape and one of those five while the program is busy, or
+  within 50 ms, both may be lost, along with the keys right behind them. None of the five is a command.
 - Closing the terminal loses unsaved edits.
 
 ## What's proved, and what's tested
@@ -166,7 +169,8 @@ Two gaps apply to them all:
 | The list of keys that the table left out is cleared by a save that works, and not by one that fails. | Finding those keys. |
 | After a signal, no time limit cuts the program short. | Printing an unsaved layout after Ctrl-C or a signal. |
 
-The rest is only tested: editing and undo, Hebrew appearing by name, and that a saved layout comes
-back as it was, even with a failing disk or two designers who save at once. The search, the available
-cells, the suggestions, plans, the comparison and editing are also compared with slow models, and the
-Hebrew names with Unicode's. A model typist follows the keys on the screen.
+The rest is only tested: editing and undo, Hebrew appearing by name, that keys do the same however fast
+they come, and that a saved layout comes back as it was, even with a failing disk or two designers who
+save at once. The search, the available cells, the suggestions, plans, the comparison and editing are
+also compared with slow models, and the Hebrew names with Unicode's. A model typist follows the keys on
+the screen.

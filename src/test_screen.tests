@@ -31,7 +31,7 @@ pub fn Screen.frame(edit self) -> tui.Frame {
 
 // Returns what's then on the screen, with each run of spaces made into one.
 pub fn Screen.press(edit self, keys: Str) -> Text {
-  @session.send_keys(keys)
+  @session.send_keys(keys, uses_alt: view.uses_alt)
   @frame().text().lines().map(line => line.words().list().join(" ")).join("\n")
 }
 

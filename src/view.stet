@@ -13,6 +13,10 @@ import ./names
 import ./styles
 import ./swaps_page
 
+// Keys that are pressed while the program is busy arrive together, and Escape with another key
+// behind it would then be read as Alt and that key.
+pub const uses_alt = false
+
 table Page   | shortcut: Char | title: Str {
   layout     | '1'            | "Layout"
   messages   | '2'            | "Messages"
