@@ -1,9 +1,9 @@
 // What becomes of a saved layout when the designer stops, and its file has changed meanwhile.
-import server/scenarios { read_file, remove_file, write_file }
+import server/scenarios { HostProcess, main_host, read_file, remove_file, wait, write_file }
 import ./layout { layers }
 import ./main as program
 import ./plain_table { format, standard }
-import ./test_terminal { press, printed, start_designer }
+import ./test_terminal { press, printed, shows, start_designer }
 
 const delete = "\x1b[3~"
 const question = "Save your edits before you quit?"
@@ -76,5 +76,96 @@ test "q quits at once if I only opened the file, whatever became of it" with sce
     if is_deleted { remove_file("layout.txt") } else { write_file("layout.txt", "theirs") }
     designer.type_text("q")
     expect designer.wait_for_exit(5s) == 0
+  })
+}
+
+// A blank line leaves the same layout in the file, but not the same bytes.
+type Mishap = replaced | blank_line_added | cut_short | deleted | unreadable | put_back
+type Stop = quit | ctrl_c | sigint | sigterm
+type Step = pin | save | mishap(Mishap) | stop(Stop)
+type Steps = List<Step> where it.size <= 10
+
+// What the designer knows. `last_saved` is none until they save.
+data Model { table: Text, last_saved: Text? = none, has_seen_loss: Bool = false }
+
+fn set_readable(is_readable: Bool) {
+  main_host().edit_disk(disk => {
+    disk.denied = if is_readable { [] } else { ["layout.txt"] }
+  })
+}
+
+fn file_now() -> List<u8>? {
+  main_host().edit_disk(disk => disk.files.get("layout.txt").map(bytes => copy bytes))
+}
+
+fn Model.suffer(self, mishap: Mishap) {
+  table = @last_saved else format(standard())
+  set_readable(true)
+  match mishap {
+    :replaced => write_file("layout.txt", table.replace("qof", "tav"))
+    :blank_line_added => write_file("layout.txt", table + "\n")
+    :cut_short => write_file("layout.txt", table.trim_end())
+    :deleted => if file_now() is not none { remove_file("layout.txt") }
+    :unreadable => set_readable(false)
+    :put_back => write_file("layout.txt", table)
+  }
+}
+
+// Returns whether the program has ended.
+fn Model.stop(edit self, designer: HostProcess, stop: Stop) -> Bool {
+  before = file_now()
+  is_readable = main_host().edit_disk(disk => disk.denied.is_empty())
+  if @last_saved is some(saved) and not (is_readable and before == copy saved.bytes) {
+    @has_seen_loss = true
+  }
+
+  is_unsaved = @has_seen_loss or @table != (@last_saved else format(standard()))
+  match stop {
+    :quit => designer.type_text("q")
+    :ctrl_c => designer.type_text("\x03")
+    :sigint => designer.signal(:int)
+    :sigterm => designer.signal(:term)
+  }
+
+  has_ended = designer.wait_for_exit(5s) is not none
+  expect has_ended == not (stop is :quit and is_unsaved) and file_now() == before
+  if has_ended {
+    expect printed(designer).contains(@table) == is_unsaved
+  } else {
+    expect shows(designer, question)
+    press(designer, "\x1b", "unsaved edits")
+  }
+
+  has_ended
+}
+
+test "stopping asks or prints just when my layout isn't safe in its file" (
+  saves_first: Bool,
+  steps: Steps,
+  last: Stop,
+) with scenarios {
+  set_time_limit(120s)
+  on_small_sample(() => {
+    designer = start_designer()
+    var layout = standard(), model = Model { table: format(standard()) }
+    start: List<Step> = if saves_first { [:save] } else { [] }
+    for step in start + steps + [:stop(last)] {
+      match step {
+        :pin => {
+          designer.type_text("p")
+          layout.set_pinned(:q, not layout.is_pinned(:q))
+          model.table = format(layout)
+        }
+        :save => {
+          set_readable(true)
+          designer.type_text("sr")  // The r does nothing unless there's a change to replace.
+          model = Model { table: model.table, last_saved: model.table }
+        }
+        :mishap(mishap) => model.suffer(mishap)
+        :stop(stop) => if model.stop(designer, stop) { return }
+      }
+
+      wait(1s)
+    }
   })
 }
