@@ -24,6 +24,7 @@
 10. No suggested swap or plan changes a cell of the language that's locked.
 11. Keys that I press while the program is busy do just what they'd do if I had waited. README.md's
     Limits give the few that can't be told apart after Escape.
+12. If the file no longer holds what I saved, I'm asked before I quit, and Ctrl-C prints my layout.
 
 ## Other rules
 - Alt with a letter counts as Escape and then that letter.
@@ -66,3 +67,6 @@
   it has read, however long that takes. A second SIGINT ends it at once, and prints nothing.
 - A save that fails leaves the old table or the new one, whole. After that, or a save that stopped
   for someone else's change, the layout counts as unsaved until a save works, even after an undo.
+- Once a save has worked in this run, `q`, Ctrl-C and a signal each look at the file, and never change
+  it. If it's missing, can't be read within 2 s, or differs by a byte from what was last saved, the
+  layout counts as unsaved until a save works, even if the file is put back.

@@ -123,7 +123,8 @@ twice costs 6 more. That, or a reach of two keys or more, makes the stroke *awkw
 - A swap that helps only through different sequences, such as with the other Shift, isn't found.
 - An impossible message is left out whole, so one emoji keeps its line out of the totals and swaps.
 - Text isn't normalized, so a layout that types é doesn't thereby type e and a combining acute.
-- Only a save looks at the file again, so until then a change that's made elsewhere goes unnoticed.
+- The file is looked at again only when you save, or stop after having saved. Until then a change that's
+  made elsewhere goes unnoticed, and the top line may still say `all saved`.
 - A terminal sends an arrow or the like as Escape and then `[` or `O`, and a reply of its own as Escape
   and then `P`, `]` or `_`. So if you press Escape and one of those five while the program is busy, or
   within 50 ms, both may be lost, along with the keys right behind them. None of the five is a command.
@@ -166,6 +167,7 @@ Two gaps apply to them all:
 | The lost messages are those that only the known layout can type, and the gained ones those that only the present layout can. | Their counts and first lines. |
 | Each layout's totals on the Changes page count no message that the other can't type. | That they're just what a sample of only the messages that both can type would give, with none left out. |
 | After a save that fails or is refused, the layout counts as unsaved. | Asking before you quit. |
+| Once you've saved, looking at the file leaves the layout counted as saved only if it reads back exactly the table that was last saved. Looking changes no file. | That `q`, Ctrl-C and a signal look, and that a file that's as you saved it stays counted as saved. |
 | The list of keys that the table left out is cleared by a save that works, and not by one that fails. | Finding those keys. |
 | After a signal, no time limit cuts the program short. | Printing an unsaved layout after Ctrl-C or a signal. |
 

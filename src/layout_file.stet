@@ -1,5 +1,6 @@
 // The file that a layout is kept in.
 import io
+import tasks
 import ./board { Key }
 import ./layout { Layout }
 import ./plain_table
@@ -10,7 +11,9 @@ pub type LayoutFile {
   last_seen: List<u8>?,
   // The tables of the saves that have failed since. One may have failed after it replaced the file.
   unconfirmed: List<List<u8>> = [],
-  // After a save that failed or was refused, the file may hold anything.
+  // Whether a save has worked in this run.
+  was_saved: Bool = false,
+  // After a save that failed or was refused, or a look that found a change, it may hold anything.
   is_in_doubt: Bool = false,
   // The layout that was last opened or saved.
   pub readonly layout: Layout,
@@ -20,7 +23,7 @@ pub type LayoutFile {
 
 pub type ChangedElsewhere {}
 
-// The screen is frozen while a save waits for another one to finish.
+// The screen is frozen while a save waits for another one to finish, or a read for its bytes.
 const max_wait = 2s
 
 // A file that doesn't exist yet gives the known layout.
@@ -40,6 +43,10 @@ pub fn LayoutFile.holds(self, layout: Layout) -> Bool { layout == @layout and no
 
 pub fn LayoutFile.save(edit self, layout: Layout, replaces_others_work: Bool = false) {
   claim if succeeds { @holds(layout) } else { @layout == old @layout }
+  claim if succeeds {
+    @was_saved and @last_seen == plain_table.format(layout).into_bytes()
+  }
+
   claim if succeeds { @absent_keys.is_empty() } else { @absent_keys == old @absent_keys }
 
   // Whatever stopped the save, no layout is then taken to be safe in the file.
@@ -59,10 +66,31 @@ pub fn LayoutFile.save(edit self, layout: Layout, replaces_others_work: Bool = f
   }
 
   @last_seen = table
+  @was_saved = true
   @unconfirmed.clear()
   @is_in_doubt = false
   @layout = layout
   @absent_keys.clear()
+}
+
+// If the file isn't exactly as it was last saved, it holds no layout until a save works.
+pub fn LayoutFile.look_again(edit self) {
+  claim never uses files except [files.read]
+  claim @layout == old @layout and if old @is_in_doubt { @is_in_doubt }
+  claim if old @was_saved and @holds(@layout) {
+    any io.read(path, _) returned bytes { path == old @path and old @last_seen == bytes }
+  }
+
+  if @was_saved and not @is_as_last_seen() { @is_in_doubt = true }
+}
+
+fn LayoutFile.is_as_last_seen(self) -> Bool {
+  seen = @last_seen else return false
+  found = tasks.limit_waits(max_wait, () => io.read(@path, max_bytes: seen.size)) catch _ {
+    return false
+  }
+
+  found == seen
 }
 
 fn LayoutFile.is_known(self, bytes: [u8]) -> Bool {

@@ -57,8 +57,8 @@ fn load(options: Options) -> view.State {
   view.State(file, known, sample.split_messages(io.read_text(options.sample.path())))
 }
 
-fn print_unsaved_edits(state: view.State) {
-  if not state.has_unsaved_edits() { return }
+fn print_unsaved_edits(edit state: view.State) {
+  if not state.would_lose_work() { return }
   Console.print(plain_table.format(state.app.replay.layout))
   Log.line("keyboard: the layout wasn't saved, so it's printed above")
 }
@@ -71,11 +71,11 @@ pub fn main() -> u8 {
   options = cli.read<Options>("keyboard") catch e { return cli.report(e) }
   var state = load(options) catch e { return io.report(1, "keyboard: {e}") }
   ending = run_on_screen(edit state) catch e {
-    print_unsaved_edits(state)
+    print_unsaved_edits(edit state)
     return io.report(1, "keyboard: can't use the terminal: {e}")
   }
 
   if ending is :quit { return 0 }
-  print_unsaved_edits(state)
+  print_unsaved_edits(edit state)
   130  // as a shell reports Ctrl-C
 }

@@ -41,7 +41,13 @@ pub fn State.new(take file: LayoutFile, known: Layout, messages: [Text]) -> Stat
   State { app: App(file.layout, known, messages), file }
 }
 
-pub fn State.has_unsaved_edits(self) -> Bool { not @file.holds(@app.replay.layout) }
+fn State.has_unsaved_edits(self) -> Bool { not @file.holds(@app.replay.layout) }
+
+// Stopping has to ask this, since the file may have been changed after the last save.
+pub fn State.would_lose_work(edit self) -> Bool {
+  @file.look_again()
+  @has_unsaved_edits()
+}
 
 fn State.save(edit self, replaces_others_work: Bool = false) {
   @alert = none
@@ -74,7 +80,7 @@ pub fn show(edit state: State) {
   if ui.is_pressed(:char('u'), help: "undo") { state.app.undo() }
   if ui.is_pressed(:char('s'), help: "save") { state.save() }
   if ui.is_pressed(:char('q'), help: "quit") {
-    if state.has_unsaved_edits() { state.alert = :unsaved_at_quit } else { ui.quit() }
+    if state.would_lose_work() { state.alert = :unsaved_at_quit } else { ui.quit() }
   }
 
   ui.key_help()
