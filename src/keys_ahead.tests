@@ -5,7 +5,7 @@ import ./layout { Layout }
 import ./main as program
 import ./plain_table { format, standard }
 import ./test_screen { down, right }
-import ./test_terminal { frame_of, press, printed, shows, start_designer }
+import ./test_terminal { frame_of, frames_after, press, printed, shows, start_designer }
 
 fn with_q_pinned() -> Layout {
   var layout = standard()
@@ -49,6 +49,20 @@ test "Ctrl-C counts right after Escape" with scenarios {
     designer.type_text("p\x1b\x03")
     expect designer.wait_for_exit(5s) == 130
     expect printed(designer).contains(format(with_q_pinned()))
+  })
+}
+
+test "the page says that it's making a plan, and more Enters meanwhile take no swap"
+    with scenarios {
+  enters = each("\r", "\r\r\r")
+  on_team_sample(() => {
+    designer = start_designer()
+    press(designer, "4a12", "Make a plan")
+    frames = frames_after(designer, enters)
+    expect frames[0].contains("Making a plan…") and frames[0].contains("3,101")
+    expect not frames[0].contains("Make a plan") and not frames[0].contains("cancel")
+    expect shows(designer, "2,931 (-170)") and not shows(designer, "Making a plan")
+    press(designer, "5", "12 cells changed, on 4 keys")
   })
 }
 

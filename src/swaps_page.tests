@@ -3,7 +3,7 @@ import ./board { Key }
 import ./helpers { layout_of, team_sample }
 import ./layout { layers }
 import ./plain_table { standard }
-import ./test_screen { Screen, down, right, standard_screen }
+import ./test_screen { Screen, down, right, standard_screen, up }
 
 with Fs, Disk, FileInfo, FileControl = FakeDisk.new()
 
@@ -151,6 +151,21 @@ test "if no swap fits, the page says so until the next key, and there's nothing 
   expect changed_cells(standard(), screen.state.app.replay.layout) == []
   expect not screen.press("u").contains("No swap fits.")
   expect screen.state.app.replay.layout == standard()
+}
+
+test "after a plan, Enter does nothing and isn't offered until another key is pressed" {
+  var screen = Screen(standard(), team_sample())
+  unfit = screen.press("4a1\r")
+  expect unfit.contains("No swap fits.") and unfit.contains("Effort 3,101")
+  expect screen.press("\r") == unfit
+
+  planned = screen.press("a12\r")
+  expect planned.contains("Effort 2,931") and not planned.contains("enter swap")
+  expect screen.press("\r") == planned
+
+  expect screen.press(up).contains("enter swap")
+  expect screen.highlighted().words().list().join(" ") == "English T (t T) D (d D) 46"
+  expect screen.press("\r").contains("Effort 2,885")
 }
 
 test "a plan for six cells is the best swap" {

@@ -7,6 +7,7 @@ import ./layout_file { LayoutFile }
 import ./plain_table { standard }
 import ./view
 
+pub const up = "\x1b[A"
 pub const down = "\x1b[B"
 pub const left = "\x1b[D"
 pub const right = "\x1b[C"

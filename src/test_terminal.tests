@@ -1,6 +1,8 @@
 // Types into the real main on a simulated machine, for tests that run inside `scenarios.run`.
 import extra/tui
-import server/scenarios { HostProcess, becomes_true, start_command }
+import server/scenarios { HostProcess, becomes_true, start_command, wait }
+
+const end_of_frame = "\x1b[?2026l"
 
 pub fn start_designer(layout_name: Str = "layout.txt") -> HostProcess {
   designer = start_command("{layout_name} sample.txt", has_terminal: true)
@@ -20,6 +22,23 @@ pub fn shows(designer: HostProcess, text: Str) -> Bool { frame_of(designer).text
 pub fn press(designer: HostProcess, keys: Str, expected: Str) {
   designer.type_text(keys)
   expect becomes_true(5s, () => shows(designer, expected))
+}
+
+// Returns the text of each frame that the keys lead to, including those that don't stay up.
+pub fn frames_after(designer: HostProcess, keys: Str) -> List<Text> {
+  earlier = designer.terminal_output()
+  designer.type_text(keys)
+  wait(1s)
+
+  var pane = tui.Pane.new(80, 24, 0), frames = List<Text>()
+  _ = pane.push(earlier.bytes)
+  for drawn in designer.terminal_output()[earlier.size..].split_text(end_of_frame) {
+    if drawn.is_empty() { continue }
+    _ = pane.push((drawn + end_of_frame).bytes)
+    frames.push(pane.frame(0).text())
+  }
+
+  frames
 }
 
 // Returns what the program printed once it had left its screen.
