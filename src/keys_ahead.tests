@@ -7,18 +7,21 @@ import ./plain_table { format, standard }
 import ./test_screen { down, right }
 import ./test_terminal { frame_of, frames_after, press, printed, shows, start_designer }
 
+const click = "\x1b[<0;20;4M"
+const small_sample = "quick \u{5d0}\u{5d5}\ntop —\n"
+
 fn with_q_pinned() -> Layout {
   var layout = standard()
   layout.set_pinned(:q, true)
   layout
 }
 
-fn on_team_sample(scene: fn()) {
-  scenarios.run(program.main, autostart: false, files: [("sample.txt", team_text)], scene)
+fn on_sample(sample: Str, scene: fn()) {
+  scenarios.run(program.main, autostart: false, files: [("sample.txt", sample)], scene)
 }
 
 test "a plan is undone by a u that comes right after Escape" with scenarios {
-  on_team_sample(() => {
+  on_sample(team_text, () => {
     designer = start_designer()
     press(designer, "4a440\r\x1bus", "all saved")
     expect shows(designer, "3,101") and read_file("layout.txt") == format(standard())
@@ -26,7 +29,7 @@ test "a plan is undone by a u that comes right after Escape" with scenarios {
 }
 
 test "an assignment is canceled by an Escape that has more keys behind it" with scenarios {
-  on_team_sample(() => {
+  on_sample(team_text, () => {
     designer = start_designer()
     press(designer, "p\rz\x1b{down}\r", "Assign W in en")
     press(designer, "\x1bs", "all saved")
@@ -35,7 +38,7 @@ test "an assignment is canceled by an Escape that has more keys behind it" with 
 }
 
 test "an exchange is canceled by an Escape that has more keys behind it" with scenarios {
-  on_team_sample(() => {
+  on_sample(team_text, () => {
     designer = start_designer()
     press(designer, "px\x1b{down}{down}xs", "all saved")
     expect shows(designer, "x exchanges this cell with E in en.")
@@ -44,7 +47,7 @@ test "an exchange is canceled by an Escape that has more keys behind it" with sc
 }
 
 test "Ctrl-C counts right after Escape" with scenarios {
-  on_team_sample(() => {
+  on_sample(team_text, () => {
     designer = start_designer()
     designer.type_text("p\x1b\x03")
     expect designer.wait_for_exit(5s) == 130
@@ -55,7 +58,7 @@ test "Ctrl-C counts right after Escape" with scenarios {
 test "the page says that it's making a plan, and more Enters meanwhile take no swap"
     with scenarios {
   enters = each("\r", "\r\r\r")
-  on_team_sample(() => {
+  on_sample(team_text, () => {
     designer = start_designer()
     press(designer, "4a12", "Make a plan")
     frames = frames_after(designer, enters)
@@ -92,7 +95,7 @@ const phrases: List<List<Text>> = [
   ["\x1b[6~"],
   [down],
   [right],
-  ["\x1b[<0;20;4M"],  // a click
+  [click],
   ["\x03"],
 ]
 
@@ -107,8 +110,7 @@ fn keys_of(turn: Turn) -> List<Text> {
 test "keys that arrive together do just what they would one at a time" (turns: Turns)
     with scenarios {
   set_time_limit(120s)
-  files: [(Str, [u8])] = [("sample.txt", "quick \u{5d0}\u{5d5}\ntop —\n")]
-  scenarios.run(program.main, autostart: false, files: files, () => {
+  on_sample(small_sample, () => {
     (hasty, patient) = (start_designer("hasty.txt"), start_designer("patient.txt"))
     keys = turns.flat_map(turn => keys_of(turn))
     hasty.type_text(keys.join(""))
@@ -120,5 +122,45 @@ test "keys that arrive together do just what they would one at a time" (turns: T
     expect frame_of(hasty).runs() == frame_of(patient).runs()
     expect hasty.exit_code() == patient.exit_code() and printed(hasty) == printed(patient)
     expect read_file("hasty.txt") == read_file("patient.txt")
+  })
+}
+
+type Limit = Int where 0 <= it <= 20
+type SwapsStep = plan(Limit, extra_enters: Bool) | enter | other_key(u8) | click
+type SwapsSteps = List<SwapsStep> where it.size <= 10
+
+test "every plan is announced, and Enter swaps only if it's offered and another key came first" (
+  steps: SwapsSteps,
+) with scenarios {
+  set_time_limit(120s)
+  other_keys: List<Text> = [down, "\x1b", "l", "u", "s", "z", "4", "14", "a\x1b"]
+  on_sample(small_sample, () => {
+    designer = start_designer()
+    press(designer, "4", "enter swap")
+    var is_after_plan = false
+    for step in steps {
+      before = frame_of(designer).text()
+      match step {
+        :plan(limit, extra_enters) => {
+          frames = frames_after(designer, "a{limit}\r" + if extra_enters { "\r\r" } else { "" })
+          busy = frames.filter(frame => frame.contains("Making a plan…"))
+          expect not busy.is_empty() and not shows(designer, "Making a plan")
+          expect busy.all(frame => not frame.contains("cancel") and not frame.contains("enter"))
+          is_after_plan = true
+        }
+        :enter => {
+          _ = frames_after(designer, "\r")
+          expect (frame_of(designer).text() != before) == before.contains("enter swap")
+        }
+        :other_key(choice) => {
+          _ = frames_after(designer, other_keys[choice % other_keys.size])
+          is_after_plan = false
+        }
+        :click => _ = frames_after(designer, click)
+      }
+
+      has_suggestions = shows(designer, "Saves at least")
+      expect shows(designer, "enter swap") == (has_suggestions and not is_after_plan)
+    }
   })
 }
