@@ -58,7 +58,10 @@
 - `l` on the Swaps page locks English, then Hebrew instead, then neither, and selects the first row. A
   lock isn't an edit, binds no edit by hand and no undo, and lasts until the next `l` or the program's end.
 - A plan's limit is written in digits alone, and may be 0 or of any size. "No swap fits." stays until
-  the next key.
+  the next key other than Enter.
+- Once a plan's limit is accepted, the dialog goes, and the page says "Making a plan…" until the plan is
+  done. It can't be canceled. After any plan, even one where no swap fits, Enter does nothing and isn't
+  in the help line until another key is pressed. A click or a paste isn't a key.
 - A message is lost or gained by whether each layout can type it in the whole sample.
 - A key that a table leaves out is empty and unpinned. The Layout page counts such keys, and names the
   first in the table's usual order, until a save works. A table with a mistake isn't opened.

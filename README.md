@@ -31,7 +31,8 @@ A *plan* improves the layout, and limits what the team has to relearn. Start as 
 layout.txt that doesn't exist yet.
 
 1. Press `4` for the Swaps page, and `a`. Type `12`, the most cells that may be changed, and Enter.
-   The totals now show `Effort 2,931 (-170)`.
+   The page says `Making a plan…`, and then the totals show `Effort 2,931 (-170)`. Enter now takes no
+   swap until you've pressed some other key.
 2. Press `5` to read the changes:
 
        12 cells changed, on 4 keys
@@ -118,8 +119,9 @@ twice costs 6 more. That, or a reach of two keys or more, makes the stroke *awkw
 ## Limits
 - The effort numbers are an estimate for a touch typist on a US keyboard, and weren't measured.
 - A plan takes one best swap at a time, so a better layout may exist within the same limit.
-- A plan takes an edit's time for each swap, and the screen waits for it. The Changes page takes an
-  edit's time when it's first shown, and after each edit up to two more if messages are lost or gained.
+- A plan takes an edit's time for each swap, and can't be canceled. Keys that you press meanwhile wait
+  for it. The Changes page takes an edit's time when it's first shown, and after each edit up to two
+  more if messages are lost or gained.
 - A swap that helps only through different sequences, such as with the other Shift, isn't found.
 - An impossible message is left out whole, so one emoji keeps its line out of the totals and swaps.
 - Text isn't normalized, so a layout that types é doesn't thereby type e and a combining acute.
@@ -158,7 +160,7 @@ Two gaps apply to them all:
 | There are at most ten suggestions. They're for the present layout, and none is for the locked language. | That any are found, that they're the best, their order, and which cells they trade. |
 | A suggested swap saves at least what it says, and puts nothing out of reach or into reach. | That Enter makes the selected swap, and no other change. |
 | After a suggested swap or a plan, the same messages are possible, and whatever was shared is still shared on some key. | That a thing that was shared on two keys is still shared on two. |
-| A plan that changes anything lowers the effort, and leaves no more changed cells than its limit. | That it takes the best swap that fits until none does, and that one `u` undoes it. |
+| A plan that changes anything lowers the effort, and leaves no more changed cells than its limit. | That it takes the best swap that fits until none does, that one `u` undoes it, and that Enter does nothing right after it. |
 
 ### Changes and saving
 | Proved | Only tested |

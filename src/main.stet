@@ -6,6 +6,7 @@ import io
 import screen_io { ScreenIo }
 import terminal
 import extra/term_ui as ui
+import extra/tui
 import ./known_file
 import ./layout_file { LayoutFile }
 import ./plain_table
@@ -25,13 +26,25 @@ Options is cli.Cli { layout as "LAYOUT", sample as "SAMPLE", known as "KNOWN" }
 // has retyped the sample for each edit that's waiting, and a sample may be of any size.
 const time_to_stop = forever
 
+// `ui.run` draws only when it has dealt with every key that it has read, which is too late to say
+// that one of them will take a while.
+fn draw_now(take state: view.State) {
+  var session = ui.Session.new(ScreenIo.size())
+  var display = tui.Display.new(tui.Modes { palette: ScreenIo.palette() })
+  frame = session.render((edit provider) => with ui.View = edit provider { view.show(edit state) })
+  _ = ScreenIo.draw(display.draw(frame))
+  ui.repaint()
+}
+
 // Takes over the terminal, runs the view until it ends, and then puts the terminal back.
 fn run_on_screen(edit state: view.State) -> ui.Ending {
   (ending, received) = terminal.full_screen(time_to_stop, screen => with ScreenIo = screen.io() {
     ui.run(
       edit state,
       ui.Options { uses_alt: view.uses_alt },
-      (edit draft, edit provider) => with ui.View = edit provider { view.show(edit draft) },
+      (edit draft, edit provider) => with ui.View = edit provider {
+        view.show_and_plan(edit draft, busy => draw_now(busy))
+      },
     )
   })
 

@@ -14,14 +14,24 @@ const row_width = 78
 const language_width = 9
 const key_width = 26
 
-// `draft` is the limit for a plan, while that's being asked for.
-pub data State { selected: Size = 0, draft: Draft? = none, no_swap_fits: Bool = false }
+pub data State {
+  selected: Size = 0,
+  // The limit for a plan, while that's being asked for.
+  draft: Draft? = none,
+  // The limit once it's accepted, until `make_plan` is done.
+  accepted_limit: Size? = none,
+  // From a plan until some other key is pressed, since a repeated Enter was meant for the dialog.
+  ignores_enter: Bool = false,
+  no_swap_fits: Bool = false,
+}
 
 pub fn show(edit app: App, edit state: State) {
   claim keeps_pinned_keys(old app.replay.layout, app.replay.layout)
   claim keeps_locked_cells(old app.replay.layout, app.replay.layout, app.locked)
 
-  ui.intercept_keys(_ => {
+  ui.intercept_keys(event => {
+    if event is :key(:enter, _) { return false }
+    if event is :key(_, _) { state.ignores_enter = false }
     state.no_swap_fits = false
     false
   })
@@ -46,11 +56,14 @@ pub fn show(edit app: App, edit state: State) {
     show_suggestion(app.replay.layout, suggestions[index])
   })
 
+  if state.accepted_limit is not none { ui.label("Making a plan…", style: styles.notice) }
   if state.no_swap_fits { ui.label("No swap fits.", style: styles.notice) }
   ui.separator()
   figures.show(app)
 
-  if suggestions.get(state.selected) is some(chosen) and ui.is_pressed(:enter, help: "swap") {
+  if not state.ignores_enter
+      and suggestions.get(state.selected) is some(chosen)
+      and ui.is_pressed(:enter, help: "swap") {
     app.swap_keys(chosen.swap)
     state.selected = 0
   }
@@ -60,15 +73,20 @@ pub fn show(edit app: App, edit state: State) {
   match ask_for_limit(app, edit draft) {
     :waiting => {}
     :canceled => state.draft = none
-    :limit(max_changed) => {
-      has_planned = app.make_plan(max_changed)
-      state = if has_planned {
-        State {}
-      } else {
-        State { ..state, draft: none, no_swap_fits: true }
-      }
+    :limit(limit) => state = State {
+      selected: state.selected,
+      accepted_limit: limit,
+      ignores_enter: true,
     }
   }
+}
+
+pub fn make_plan(edit app: App, edit state: State, max_changed: Size) {
+  claim keeps_pinned_keys(old app.replay.layout, app.replay.layout)
+  claim keeps_locked_cells(old app.replay.layout, app.replay.layout, app.locked)
+
+  if app.make_plan(max_changed) { state.selected = 0 } else { state.no_swap_fits = true }
+  state.accepted_limit = none
 }
 
 type Answer = waiting | canceled | limit(Size)

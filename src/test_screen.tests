@@ -27,7 +27,9 @@ pub fn Screen.open(messages: [Text], known: Layout = standard()) -> Screen {
 pub fn standard_screen() -> Screen { Screen(standard(), ["qq \u{5d0}\n", "f"]) }
 
 pub fn Screen.frame(edit self) -> tui.Frame {
-  @session.render((edit provider) => with ui.View = edit provider { view.show(edit @state) })
+  @session.render((edit provider) => with ui.View = edit provider {
+    view.show_and_plan(edit @state, _ => {})
+  })
 }
 
 // Returns what's then on the screen, with each run of spaces made into one.

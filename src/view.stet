@@ -59,6 +59,18 @@ fn State.save(edit self, replaces_others_work: Bool = false) {
   }
 }
 
+// Shows the screen, and then makes any plan that has just been asked for. `draw_now` is given the
+// state to show meanwhile. The plan is part of the key that asked for it, and isn't left to a timer
+// or a task, so no later key, click or signal can get ahead of it.
+pub fn show_and_plan(edit state: State, draw_now: fn(State)) {
+  claim state.app.replay.texts() == (old state.app.replay).texts()
+
+  show(edit state)
+  max_changed = state.swaps.accepted_limit else return
+  draw_now(state)
+  swaps_page.make_plan(edit state.app, edit state.swaps, max_changed)
+}
+
 // This runs several times for each key, so outside a handler it changes only what's safe to repeat.
 pub fn show(edit state: State) {
   claim state.app.replay.texts() == (old state.app.replay).texts()
