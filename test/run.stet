@@ -1,5 +1,5 @@
 // Types into the built program, PROGRAM, on a terminal of its own, and checks what it draws,
-// saves and prints. The sample is over a megabyte.
+// saves and prints. Each sample is about a megabyte, or more.
 import exec
 import io
 import net
@@ -8,10 +8,13 @@ import tasks
 import unix
 import extra/tui
 
+const team_text: Str = embed "../example/team.txt"
+const standard_table: Str = embed "../src/standard.txt"
+
 // Plays the program's output on `screen`, which is a terminal emulator, until that shows `text`.
-fn wait_for(terminal: net.Conn, edit screen: tui.Pane, text: Str) {
+fn wait_for(terminal: net.Conn, edit screen: tui.Pane, text: Str, max_silence: Duration = 10s) {
   while not screen.frame(0).text().contains(text) {
-    output = tasks.limit_waits(10s, () => terminal.next()) catch _ { none }
+    output = tasks.limit_waits(max_silence, () => terminal.next()) catch _ { none }
     _ = screen.push(output else panic("it didn't show {text}, but {screen.frame(0).text()}"))
   }
 }
@@ -124,6 +127,35 @@ fn stop_while_busy() {
   if not exec.wait_for_end(child) is :killed(15) { panic("it didn't end by the signal") }
 }
 
+fn press_slowly(terminal: net.Conn, keys: [Str]) {
+  for key in keys {
+    _ = tasks.sleep(100ms)
+    terminal.add(key.bytes)
+  }
+}
+
+fn press_keys_during_plans() {
+  child = start()
+  terminal = Exec.stream(child, :input) else panic("it has no terminal")
+  var screen = tui.Pane.new(80, 24, 0)
+  wait_for(terminal, edit screen, "2,476,805")
+  terminal.add("4a440\r".bytes)
+  wait_for(terminal, edit screen, "Making a plan…")
+  press_slowly(terminal, ["\x1b", "u", "s"])
+  wait_for(terminal, edit screen, "all saved", max_silence: 60s)
+  wait_for(terminal, edit screen, "2,476,805 (+458,400)")
+  if io.read_text("layout.txt") != standard_table { panic("the plan wasn't undone") }
+
+  press_slowly(terminal, ["a12", "\r", "\r", "\r"])
+  wait_for(terminal, edit screen, "2,340,805")
+  terminal.add("5".bytes)
+  wait_for(terminal, edit screen, "12 cells changed, on 4 keys")
+  terminal.add("qd".bytes)
+
+  _ = read_to_end(terminal)
+  if not exec.wait_for_end(child) is :exited(0) { panic("it didn't end cleanly") }
+}
+
 fn main() {
   // Each mixed line takes two switches, and the Hebrew lines take one between them all.
   mixed = "\u{5db}\u{5df}, queue.push(café)\n".repeat(50_000)
@@ -132,4 +164,8 @@ fn main() {
   edit_and_save()
   plan_and_save()
   lock_and_plan()
+
+  io.remove("layout.txt")
+  io.save("sample.txt", team_text.repeat(800))
+  press_keys_during_plans()
 }
