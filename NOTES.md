@@ -27,6 +27,9 @@
 12. If the file no longer holds what I saved, I'm asked before I quit, and Ctrl-C prints my layout.
 
 ## Other rules
+- Outside a text box, each letter command is also what its key types in the usual Israeli layout: shin
+  for `a`, gimel for `d`, final-kaf for `l`, pe for `p`, `/` for `q`, resh for `r`, dalet for `s`, vav
+  for `u` and samekh for `x`. Help lines give only the English letters.
 - Alt with a letter counts as Escape and then that letter.
 - A message's line break is typed as `enter`. CR LF is one line break, and a byte-order mark is skipped.
 - The change in a total is shown only if the edit left the same messages possible.

@@ -26,6 +26,10 @@ file. If the first file doesn't exist, you start from a copy of the known layout
 | p | Pins or unpins the key. No suggestion or plan moves a pinned key |
 | u, s, q | Undo, save, quit |
 
+The same keys work while your computer's keyboard is in the usual Israeli layout, so dalet saves and `/`
+quits, whichever layout is open. No other Hebrew layout is recognized. In a box that takes text, they're
+still text.
+
 ## Make a plan
 A *plan* improves the layout, and limits what the team has to relearn. Start as above, with a
 layout.txt that doesn't exist yet.

@@ -2,6 +2,7 @@
 import extra/term_ui as ui
 import ./app { App }
 import ./board { Key }
+import ./commands
 import ./draft { Draft }
 import ./figures
 import ./grid
@@ -20,9 +21,9 @@ pub fn show(edit app: App, edit draft: Draft?, absent_keys: [Key]) {
   handle_movement(edit app)
   if ui.is_pressed(:enter, help: "assign") { draft = Draft {} }
   if ui.is_pressed(:delete, help: "clear") or ui.is_pressed(:backspace) { app.assign(:empty) }
-  if ui.is_pressed(:char('x'), help: "exchange") { app.mark_or_exchange() }
+  if commands.is_pressed(:exchange) { app.mark_or_exchange() }
   if ui.is_pressed(:escape) { app.unmark() }
-  if ui.is_pressed(:char('p'), help: "pin") { app.toggle_pin() }
+  if commands.is_pressed(:pin) { app.toggle_pin() }
 
   if edit draft is some(open) and ask_for_action(edit app, edit open) { draft = none }
 }

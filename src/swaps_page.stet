@@ -3,6 +3,7 @@ import extra/term_ui as ui
 import ./app { App }
 import ./board { Key }
 import ./changes { changed_cells }
+import ./commands
 import ./draft { Draft }
 import ./figures
 import ./layout { Layout, Swap, layers }
@@ -36,7 +37,7 @@ pub fn show(edit app: App, edit state: State) {
     false
   })
 
-  if ui.is_pressed(:char('l'), help: "lock") {
+  if commands.is_pressed(:lock) {
     app.cycle_lock()
     state.selected = 0
   }
@@ -68,7 +69,7 @@ pub fn show(edit app: App, edit state: State) {
     state.selected = 0
   }
 
-  if ui.is_pressed(:char('a'), help: "plan") { state.draft = Draft {} }
+  if commands.is_pressed(:plan) { state.draft = Draft {} }
   edit draft = state.draft else return
   match ask_for_limit(app, edit draft) {
     :waiting => {}

@@ -3,6 +3,7 @@ import io
 import extra/term_ui as ui
 import ./app { App }
 import ./changes_page
+import ./commands
 import ./draft { Draft }
 import ./impossible_page
 import ./layout { Layout }
@@ -89,9 +90,9 @@ pub fn show(edit state: State) {
     :changes => changes_page.show(edit state.app)
   }
 
-  if ui.is_pressed(:char('u'), help: "undo") { state.app.undo() }
-  if ui.is_pressed(:char('s'), help: "save") { state.save() }
-  if ui.is_pressed(:char('q'), help: "quit") {
+  if commands.is_pressed(:undo) { state.app.undo() }
+  if commands.is_pressed(:save) { state.save() }
+  if commands.is_pressed(:quit) {
     if state.would_lose_work() { state.alert = :unsaved_at_quit } else { ui.quit() }
   }
 
@@ -120,16 +121,16 @@ fn show_alert(edit state: State, alert: Alert) {
     match alert {
       :unsaved_at_quit => {
         ui.text("Save your edits before you quit?")
-        if ui.is_pressed(:char('s'), help: "save") {
+        if commands.is_pressed(:save) {
           state.save()
           if state.alert is none { ui.quit() }
         }
 
-        if ui.is_pressed(:char('d'), help: "discard") { ui.quit() }
+        if commands.is_pressed(:discard) { ui.quit() }
       }
       :changed_elsewhere => {
         ui.text("Someone else has changed the layout's file.")
-        if ui.is_pressed(:char('r'), help: "replace it") { state.save(replaces_others_work: true) }
+        if commands.is_pressed(:replace) { state.save(replaces_others_work: true) }
       }
       :save_failed(reason) => ui.text(reason, style: styles.bad)
     }
