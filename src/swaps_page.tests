@@ -310,3 +310,19 @@ test "l locks nothing on another page, or in the plan's dialog" {
   _ = screen.press(each("1l", "2l", "3l", "5l", "4al"))
   expect screen.state.app.locked is none
 }
+
+test "an empty list says so if the lock is why" {
+  (message, locks, language) =
+    each(("hello\n", "l", "English"), ("\u{5e9}\u{5dc}\u{5d5}\u{5dd}\n", "ll", "Hebrew"))
+  var screen = Screen(standard(), [message])
+  expect suggestions_in(screen.press("4")).size > 0
+  expect screen.press(locks)
+    .contains("\nNo swap of unpinned keys that leaves {language} alone was found to save effort.\n")
+}
+
+test "with no lock, an empty list blames only the pins" {
+  var screen = Screen(standard(), ["hello\n"])
+  expect suggestions_in(screen.press("4")).size == 4
+  screen = Screen(standard_with_free([]), ["hello\n"])
+  expect screen.press("4").contains("\nNo swap of unpinned keys was found to save effort.\n")
+}
