@@ -326,3 +326,18 @@ test "with no lock, an empty list blames only the pins" {
   screen = Screen(standard_with_free([]), ["hello\n"])
   expect screen.press("4").contains("\nNo swap of unpinned keys was found to save effort.\n")
 }
+
+test "an empty list gives just the conditions that the search was under" {
+  set_time_limit(120s)
+  message = each("f", "hello", "[[[", "\u{5e9}\u{5dc}\u{5d5}\u{5dd}", "hi \u{5d5}")
+  layout = each(standard(), standard_with_free([]), standard_with_free([:left_bracket, :comma]))
+  var screen = Screen(layout, [message])
+  _ = screen.press(each("4", "4a440\r"))
+
+  for condition in [" that leaves English alone", " that leaves Hebrew alone", ""] {
+    text = screen.press("l")
+    excuses = text.lines().filter(line => line.starts_with("No swap")).join("\n")
+    expected = "No swap of unpinned keys{condition} was found to save effort."
+    expect excuses == if suggestions_in(text).is_empty() { expected } else { "" }
+  }
+}
