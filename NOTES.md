@@ -60,6 +60,7 @@
   neither. Changed cells in the locked language still count toward a plan's limit.
 - `l` on the Swaps page locks English, then Hebrew instead, then neither, and selects the first row. A
   lock isn't an edit, binds no edit by hand and no undo, and lasts until the next `l` or the program's end.
+- Under a lock, an empty list of swaps names the locked language, whether or not the lock is why.
 - A plan's limit is written in digits alone, and may be 0 or of any size. "No swap fits." stays until
   the next key other than Enter.
 - Once a plan's limit is accepted, the dialog goes, and the page says "Making a plan…" until the plan is

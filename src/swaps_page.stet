@@ -48,7 +48,8 @@ pub fn show(edit app: App, edit state: State) {
 
   suggestions = app.suggest_swaps()
   if suggestions.is_empty() {
-    ui.text("No swap of unpinned keys was found to save effort.")
+    condition = app.locked.map(language => " that leaves {language.label} alone") else ""
+    ui.text("No swap of unpinned keys{condition} was found to save effort.")
   } else {
     ui.label(columns("Language", "Swap", "With", "Saves at least"), style: styles.heading)
   }
