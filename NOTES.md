@@ -1,10 +1,7 @@
 # Notes
 
 ## Open questions
-- Should English letters be able to move while Hebrew is locked? In the standard layout each capital is
-  shared, so an English swap of a letter or a digit changes Hebrew cells too. Rules 3 and 10 together
-  forbid that, so such a swap is left out, and only a few punctuation keys can move. The alternatives
-  are to move a letter without its capital, or to let a swap separate shared cells.
+None.
 
 ## Rules that must always hold
 1. Every key sequence that I'm shown types its message exactly, character for character. If I start in
@@ -58,6 +55,8 @@
 - While a language is locked, the suggestions and a plan's swaps are chosen from the other language's
   alone, less any that would change a locked cell. Trading two cells that hold the same thing changes
   neither. Changed cells in the locked language still count toward a plan's limit.
+- While Hebrew is locked, the standard layout's English letters and digits don't move, since their
+  capitals and the digits are shared.
 - `l` on the Swaps page locks English, then Hebrew instead, then neither, and selects the first row. A
   lock isn't an edit, binds no edit by hand and no undo, and lasts until the next `l` or the program's end.
 - Under a lock, an empty list of swaps names the locked language, whether or not the lock is why.
