@@ -76,7 +76,8 @@ pub fn LayoutFile.save(edit self, layout: Layout, replaces_others_work: Bool = f
 // If the file isn't exactly as it was last saved, it holds no layout until a save works.
 pub fn LayoutFile.look_again(edit self) {
   claim never uses files except [files.read]
-  claim @layout == old @layout and if old @is_in_doubt { @is_in_doubt }
+  claim @layout == old @layout and @last_seen == old @last_seen and @was_saved == old @was_saved
+  claim if old @is_in_doubt { @is_in_doubt }
   claim if old @was_saved and @holds(@layout) {
     any io.read(path, _) returned bytes { path == old @path and old @last_seen == bytes }
   }
