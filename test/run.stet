@@ -156,6 +156,23 @@ fn press_keys_during_plans() {
   if not exec.wait_for_end(child) is :exited(0) { panic("it didn't end cleanly") }
 }
 
+// Returns how long it took from the start until the screen showed what's expected.
+fn press_keys_during_start(delay: Duration, keys: Str, expected: Str) -> Duration {
+  started_at = Clock.monotonic()
+  child = start()
+  terminal = Exec.stream(child, :input) else panic("it has no terminal")
+  var screen = tui.Pane.new(80, 24, 0)
+  _ = tasks.sleep(delay)
+  terminal.add(keys.bytes)
+  wait_for(terminal, edit screen, expected, max_silence: 60s)
+  time_taken = Clock.monotonic() - started_at
+  terminal.add("\x03".bytes)
+
+  _ = read_to_end(terminal)
+  if not exec.wait_for_end(child) is :exited(130) { panic("it didn't end by Ctrl-C") }
+  time_taken
+}
+
 fn main() {
   // Each mixed line takes two switches, and the Hebrew lines take one between them all.
   mixed = "\u{5db}\u{5df}, queue.push(café)\n".repeat(50_000)
@@ -168,4 +185,9 @@ fn main() {
   io.remove("layout.txt")
   io.save("sample.txt", team_text.repeat(800))
   press_keys_during_plans()
+
+  // Nearly all of the start goes on typing the sample, so the keys come in the middle of that.
+  io.save("sample.txt", team_text.repeat(6500))
+  time_to_start = press_keys_during_start(0s, "", "Effort")
+  _ = press_keys_during_start(time_to_start / 2, "\rz\r", "Q in en: z")
 }
