@@ -10,6 +10,7 @@ import extra/tui
 import ./known_file
 import ./layout_file { LayoutFile }
 import ./plain_table
+import ./replay
 import ./sample
 import ./view
 
@@ -80,6 +81,9 @@ pub fn main() -> u8 {
   // No timer kills the program after a signal, since it may yet have an unsaved layout to print.
   // A resize (:winch) never stops it.
   claim before Signals.catch(these, _, ms) { these.has(:winch) or ms >= forever.ms() }
+
+  // Typing the sample takes a while, and until the terminal is taken over it edits what's pressed.
+  claim before replay.Replay.new(_, _) { Terminal.set_input_mode called }
 
   options = cli.read<Options>("keyboard") catch e { return cli.report(e) }
   var state = load(options) catch e { return io.report(1, "keyboard: {e}") }
