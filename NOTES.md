@@ -19,8 +19,8 @@ None.
 9. The Changes page lists exactly the cells that differ now, and compares the two layouts on the same
    messages.
 10. No suggested swap or plan changes a cell of the language that's locked.
-11. Keys that I press while the program is busy do just what they'd do if I had waited. README.md's
-    Limits give the few that can't be told apart after Escape.
+11. Keys that I press while the program is busy do just what they'd do if I had waited. That includes
+    its first typing of the sample. README.md's Limits give the exceptions.
 12. If the file no longer holds what I saved, I'm asked before I quit, and Ctrl-C prints my layout.
 
 ## Other rules

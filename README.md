@@ -134,6 +134,7 @@ twice costs 6 more. That, or a reach of two keys or more, makes the stroke *awkw
 - A terminal sends an arrow or the like as Escape and then `[` or `O`, and a reply of its own as Escape
   and then `P`, `]` or `_`. So if you press Escape and one of those five while the program is busy, or
   within 50 ms, both may be lost, along with the keys right behind them. None of the five is a command.
+- Until the files have been read, at the very start, the terminal still edits what you press as a line.
 - Closing the terminal loses unsaved edits.
 
 ## What's proved, and what's tested

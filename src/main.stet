@@ -8,6 +8,7 @@ import terminal
 import extra/term_ui as ui
 import extra/tui
 import ./known_file
+import ./layout { Layout }
 import ./layout_file { LayoutFile }
 import ./plain_table
 import ./replay
@@ -37,16 +38,22 @@ fn draw_now(take state: view.State) {
   ui.repaint()
 }
 
-// Takes over the terminal, runs the view until it ends, and then puts the terminal back.
-fn run_on_screen(edit state: view.State) -> ui.Ending {
+// Takes over the terminal, runs the view until it ends, and then puts the terminal back. Once the
+// view has run, its state is in `last_state`, even if the terminal can't be put back.
+fn run_on_screen(inputs: Inputs, edit last_state: view.State?) -> ui.Ending {
   (ending, received) = terminal.full_screen(time_to_stop, screen => with ScreenIo = screen.io() {
-    ui.run(
+    var state = inputs.first_state()
+    options = ui.Options { uses_alt: view.uses_alt }
+    outcome = ui.run(
       edit state,
-      ui.Options { uses_alt: view.uses_alt },
+      options,
       (edit draft, edit provider) => with ui.View = edit provider {
         view.show_and_plan(edit draft, busy => draw_now(busy))
       },
     )
+
+    last_state = state
+    outcome
   })
 
   // If a signal stopped the program, it exits by that signal once main has returned.
@@ -54,10 +61,18 @@ fn run_on_screen(edit state: view.State) -> ui.Ending {
   ending
 }
 
-fn load(options: Options) -> view.State {
+data Inputs { file: LayoutFile, known: Layout, messages: List<Text> }
+
+fn Inputs.first_state(self) -> view.State {
+  claim result.app.replay.texts() == @messages
+
+  view.State(@file, @known, @messages)
+}
+
+fn load(options: Options) -> Inputs {
   claim if succeeds {
     any io.read_text(path, _) returned text {
-      path == options.sample.path() and sample.are_lines_of(result.app.replay.texts(), text)
+      path == options.sample.path() and sample.are_lines_of(result.messages, text)
     }
   }
 
@@ -68,10 +83,11 @@ fn load(options: Options) -> view.State {
   }
 
   file = LayoutFile.open(options.layout.path(), known)
-  view.State(file, known, sample.split_messages(io.read_text(options.sample.path())))
+  Inputs { file, known, messages: sample.split_messages(io.read_text(options.sample.path())) }
 }
 
-fn print_unsaved_edits(edit state: view.State) {
+fn print_unsaved_edits(edit last_state: view.State?) {
+  edit state = last_state else return
   if not state.would_lose_work() { return }
   Console.print(plain_table.format(state.app.replay.layout))
   Log.line("keyboard: the layout wasn't saved, so it's printed above")
@@ -86,8 +102,9 @@ pub fn main() -> u8 {
   claim before replay.Replay.new(_, _) { Terminal.set_input_mode called }
 
   options = cli.read<Options>("keyboard") catch e { return cli.report(e) }
-  var state = load(options) catch e { return io.report(1, "keyboard: {e}") }
-  ending = run_on_screen(edit state) catch e {
+  inputs = load(options) catch e { return io.report(1, "keyboard: {e}") }
+  var state: view.State? = none
+  ending = run_on_screen(inputs, edit state) catch e {
     print_unsaved_edits(edit state)
     return io.report(1, "keyboard: can't use the terminal: {e}")
   }
