@@ -57,6 +57,20 @@ test "a sample that isn't UTF-8 is refused" {
   expect main() == 1 and Log.lines.any(line => line.contains("UTF-8"))
 }
 
+test "a missing sample is reported by name, and no file is made" {
+  run_as_written()
+  Env.arguments = ["layout.txt", "nope"]
+  expect main() == 1 and Log.lines == [`keyboard: "nope": no such file or folder`]
+  expect Fs.files.keys() == ["sample.txt"]
+}
+
+test "one argument is too few and four are too many, and no file is made" {
+  run_as_written()
+  Env.arguments = ["layout.txt"]
+  if each(true, false) { Env.arguments += ["sample.txt", "known.txt", "more.txt"] }
+  expect main() == 2 and Fs.files.keys() == ["sample.txt"]
+}
+
 test "edits that Ctrl-C would lose are printed as a table" {
   run_as_written()
   Stdin.after(1s, "p\x03")

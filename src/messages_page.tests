@@ -50,6 +50,13 @@ test "an empty sample has no sequence" {
   expect screen.press("2{down}{right}").contains("The sample is empty.")
 }
 
+test "a blank line is a message of Enter alone, however it ends" {
+  var screen = Screen(standard(), sample.split_messages("\n\r\n\n"))
+  figures = ["Effort 21 ", "Strokes 3 ", "Awkward 3 ", "Switches 0 ", "in 3 of 3 messages"]
+  expect has_all(screen.press(""), figures)
+  expect screen.press("2").contains("1 stroke, effort 7, starts in English awkward\nEnter\nenter\n")
+}
+
 // The keys that are in view, which are on every other line below the sequence's heading.
 fn keys_in_view(edit screen: Screen) -> List<Text> {
   rows = screen.frame().runs()

@@ -48,6 +48,18 @@ test "q asks if my file was deleted, and s writes it again" with scenarios {
   })
 }
 
+test "q asks if a folder has taken my file's place, and s says why it can't save" with scenarios {
+  on_small_sample(() => {
+    designer = start_designer()
+    press(designer, "{delete}s", "all saved")
+    remove_file("layout.txt")
+    write_file("layout.txt/inside.txt", "")
+    press(designer, "q", question)
+    press(designer, "s", "it's a folder")
+    expect designer.wait_for_exit(5s) is none
+  })
+}
+
 test "Ctrl-C prints my layout if its file was deleted, and makes no file" with scenarios {
   on_small_sample(() => {
     designer = start_designer()

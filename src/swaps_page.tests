@@ -168,6 +168,21 @@ test "after a plan, Enter does nothing and isn't offered until another key is pr
   expect screen.press("\r").contains("Effort 2,885")
 }
 
+test "a limit may start with a zero, and a paste after the plan doesn't bring Enter back" {
+  var screen = Screen(standard(), team_sample())
+  expect screen.press("4a012\r").contains("Effort 2,931 (-170)")
+  text = screen.press("\x1b[200~abc\x1b[201~\r")
+  expect text.contains("Effort 2,931") and not text.contains("enter swap")
+}
+
+test "a paste takes away the notice that no swap fits, and doesn't bring Enter back" {
+  var screen = Screen(standard(), team_sample())
+  expect screen.press("4a1\r").contains("No swap fits.")
+  text = screen.press("\x1b[200~abc\x1b[201~\r")
+  expect text.contains("Effort 3,101") and not text.contains("enter swap")
+  expect not text.contains("No swap fits.")
+}
+
 test "a plan for six cells is the best swap" {
   var screen = Screen(standard(), team_sample())
   expect not screen.press("4a6\r").contains("No swap fits.")

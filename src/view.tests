@@ -1,7 +1,7 @@
 import random
 import system { FakeDisk }
 import unicode
-import ./helpers { layout_of }
+import ./helpers { layout_of, team_sample }
 import ./plain_table { standard }
 import ./sample
 import ./test_screen { Screen, down, left, right, standard_screen }
@@ -80,6 +80,22 @@ test "an exchange shows what it saved" {
   expect screen.press("u").contains(each("D in en: d", "Effort 32 (+8)"))
 }
 
+test "a mark lasts through a swap, and the exchange then goes ahead" {
+  var screen = Screen(standard(), team_sample())
+  text = screen.press("x4\r1")
+  expect text.contains("Effort 3,005") and text.contains("x exchanges this cell with Q in en.")
+  expect screen.press("{down}x").contains("Effort 3,009 (+4)")
+  expect screen.press("5").contains("8 cells changed, on 4 keys")
+}
+
+test "exchanging a cell with itself lets the mark go, and leaves nothing to undo" {
+  var screen = Screen(standard(), team_sample())
+  text = screen.press("pxx")
+  expect text.contains("\nQ pin q Q") and not text.contains("x exchanges")
+  undone = screen.press("u")
+  expect undone.contains("\nQ q Q") and undone.lines()[0].ends_with("new layout")
+}
+
 test "a cell takes a character or a name" {
   (typed, name) =
     each(("q", "q"), (" ", "space"), ("\u{5dd}", "final-mem"), ("dead-tilde", "dead-tilde"))
@@ -95,6 +111,15 @@ test "an unknown name is refused, and Escape leaves the cell alone" {
   expect screen.press("-n").contains("final-nun")
   expect not screen.press("\x1b").contains("Assign")
     and screen.state.app.replay.layout == standard()
+}
+
+test "an empty name is refused, and -- then clears the cell" {
+  var screen = Screen(standard(), team_sample())
+  text = screen.press("\r\r")
+  expect text.contains("Assign Q in en")
+  expect text.contains("That isn't one character or a known name.")
+  changes = screen.press("--\r5")
+  expect changes.contains("1 cell changed") and changes.contains("─\nQ in en (q to --)\n")
 }
 
 test "p pins a key, and unpins it" {
