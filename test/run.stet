@@ -1,8 +1,7 @@
 // Types into the built program, PROGRAM, on a terminal of its own, and checks what it draws,
-// saves and prints. Each sample is about a megabyte, or more.
+// saves and prints. Each scene sets up its own files, so they can run in any order.
 import exec
 import io
-import net
 import settings
 import tasks
 import unix
@@ -11,15 +10,36 @@ import extra/tui
 const team_text: Str = embed "../example/team.txt"
 const standard_table: Str = embed "../src/standard.txt"
 
-// Plays the program's output on `screen`, which is a terminal emulator, until that shows `text`.
-fn wait_for(terminal: net.Conn, edit screen: tui.Pane, text: Str, max_silence: Duration = 10s) {
-  while not screen.frame(0).text().contains(text) {
-    output = tasks.limit_waits(max_silence, () => terminal.next()) catch _ { none }
-    _ = screen.push(output else panic("it didn't show {text}, but {screen.frame(0).text()}"))
-  }
+const escape = "\x1b"
+const down = "\x1b[B"
+const ctrl_c = "\x03"
+
+// About a megabyte. Each mixed line takes two switches, and the Hebrew lines take one between them
+// all.
+fn mixed_sample() -> Text {
+  "\u{5db}\u{5df}, queue.push(café)\n".repeat(50_000) + "\u{5db}\u{5df}\n".repeat(50_000)
 }
 
-fn start(has_known: Bool = false) -> exec.Child {
+// The mixed lines are impossible on this layout.
+fn table_with_alef_for_q() -> Text {
+  single_spaced_lines(standard_table).replace("\nQ no q Q", "\nQ no alef Q")
+}
+
+fn single_spaced_lines(text: Str) -> Text {
+  text.lines().map(line => line.words().list().join(" ")).join("\n")
+}
+
+// Without a table, there's no layout file.
+fn set_up(sample: Str, table: Str? = none) {
+  io.save("sample.txt", sample)
+  io.remove("layout.txt")
+  if table is some(text) { io.save("layout.txt", text) }
+}
+
+// One run of the program. `screen` is a terminal emulator that its output is played on.
+type Designer { child: exec.Child, screen: tui.Pane }
+
+fn Designer.start(has_known: Bool = false) -> Designer {
   program = settings.program("PROGRAM") else panic("PROGRAM isn't set")
   options = exec.Start {
     input: :terminal,
@@ -36,158 +56,151 @@ fn start(has_known: Bool = false) -> exec.Child {
   }
 
   :started(child) = take started else panic("it didn't start")
-  child
+  Designer { child, screen: tui.Pane.new(80, 24, 0) }
 }
 
-// Returns the rest of the output. The program can't end while the terminal's buffer is full.
-fn read_to_end(terminal: net.Conn) -> Text {
-  var output = List<u8>()
-  while tasks.limit_waits(120s, () => terminal.next()) is some(more) { output.append(more) }
-  output.utf8_lossy()
+fn Designer.next_output(self, max_silence: Duration) -> List<u8>? {
+  terminal = Exec.stream(@child, :input) else panic("it has no terminal")
+  tasks.limit_waits(max_silence, () => terminal.next())
 }
 
-fn signal_after(delay: Duration, child: exec.Child, signal: unix.SignalKind) {
+fn Designer.wait_for(edit self, text: Str, max_silence: Duration = 10s) {
+  while not @screen.frame(0).text().contains(text) {
+    output = @next_output(max_silence) catch _ { none }
+    _ = @screen.push(output else panic("it didn't show {text}, but {@screen.frame(0).text()}"))
+  }
+}
+
+fn Designer.type_text(self, keys: Str) {
+  terminal = Exec.stream(@child, :input) else panic("it has no terminal")
+  terminal.add(keys.bytes)
+}
+
+fn Designer.type_slowly(self, keys: [Str]) {
+  for key in keys {
+    _ = tasks.sleep(100ms)
+    @type_text(key)
+  }
+}
+
+fn Designer.press(edit self, keys: Str, expected: Str) {
+  @type_text(keys)
+  @wait_for(expected)
+}
+
+fn Designer.signal_after(self, delay: Duration, signal: unix.SignalKind) {
   _ = tasks.sleep(delay)
-  if Exec.signal(child, signal, false) is not :done { panic("it couldn't be signaled") }
+  if Exec.signal(@child, signal, false) is not :done { panic("it couldn't be signaled") }
 }
 
-fn single_spaced(text: Str) -> Text { text.words().list().join(" ") }
+// Returns the rest of the output, which has to be read since the program can't end while the
+// terminal's buffer is full.
+fn Designer.wait_for_end(self, expected: exec.StopResult) -> Text {
+  var output = List<u8>()
+  while @next_output(120s) is some(more) { output.append(more) }
+  ending = exec.wait_for_end(@child)
+  if ending != expected { panic("it ended with {ending}, and not {expected}") }
+  single_spaced_lines(output.utf8_lossy())
+}
+
+fn Designer.quit_with(self, keys: Str, exit_code: u8 = 0) {
+  @type_text(keys)
+  _ = @wait_for_end(:exited(exit_code))
+}
 
 fn edit_and_save() {
-  child = start()
-  terminal = Exec.stream(child, :input) else panic("it has no terminal")
-  var screen = tui.Pane.new(80, 24, 0)
-  wait_for(terminal, edit screen, "Switches 100,001")
-  terminal.add("\r\u{5d0}\r".bytes)
-  wait_for(terminal, edit screen, "Impossible: q")
-  terminal.add("s".bytes)
-  wait_for(terminal, edit screen, "all saved")
-  terminal.add("q".bytes)
+  set_up(mixed_sample())
+  var designer = Designer.start()
+  designer.wait_for("Switches 100,001")
+  designer.press("\r\u{5d0}\r", "Impossible: q")
+  designer.press("s", "all saved")
+  designer.quit_with("q")
 
-  _ = read_to_end(terminal)
-  if not exec.wait_for_end(child) is :exited(0) { panic("it didn't end cleanly") }
-
-  saved = single_spaced(io.read_text("layout.txt"))
-  if not saved.contains("Q no alef Q") { panic("the edit wasn't saved") }
+  saved = single_spaced_lines(io.read_text("layout.txt"))
+  if saved != table_with_alef_for_q() { panic("the edit wasn't saved") }
 }
 
 // The file that's being edited is also the known layout, which stays as it was at the start.
 fn plan_and_save() {
-  child = start(has_known: true)
-  terminal = Exec.stream(child, :input) else panic("it has no terminal")
-  var screen = tui.Pane.new(80, 24, 0)
-  wait_for(terminal, edit screen, "Impossible: q")
-  terminal.add("5".bytes)
-  wait_for(terminal, edit screen, "Nothing has changed.")
-  terminal.add("4a2\r".bytes)
-  wait_for(terminal, edit screen, "unsaved edits")
-  terminal.add("s5".bytes)
-  wait_for(terminal, edit screen, "all saved")
-  wait_for(terminal, edit screen, "2 cells changed, on 2 keys")
-  wait_for(terminal, edit screen, "in the 50,000 messages that both can type")
-  terminal.add("q".bytes)
-
-  _ = read_to_end(terminal)
-  if not exec.wait_for_end(child) is :exited(0) { panic("it didn't end cleanly") }
+  set_up(mixed_sample(), table_with_alef_for_q())
+  var designer = Designer.start(has_known: true)
+  designer.wait_for("Impossible: q")
+  designer.press("5", "Nothing has changed.")
+  designer.press("4a2\r", "unsaved edits")
+  designer.press("s5", "all saved")
+  designer.wait_for("2 cells changed, on 2 keys")
+  designer.wait_for("in the 50,000 messages that both can type")
+  designer.quit_with("q")
 }
 
-// The lock is gone when the program starts again, so there one l locks English and not Hebrew.
+// The second run opens the file that the first one saved. The lock is gone by then, so there too
+// one l locks English and not Hebrew.
 fn lock_and_plan() {
+  set_up(mixed_sample(), table_with_alef_for_q())
   for _ in 0..2 {
-    child = start()
-    terminal = Exec.stream(child, :input) else panic("it has no terminal")
-    var screen = tui.Pane.new(80, 24, 0)
-    wait_for(terminal, edit screen, "Impossible: q")
-    terminal.add("4l".bytes)
-    wait_for(terminal, edit screen, "English is locked.")
-    terminal.add("a440\r".bytes)
-    wait_for(terminal, edit screen, "No swap of unpinned keys")
-    terminal.add("sq".bytes)
-
-    _ = read_to_end(terminal)
-    if not exec.wait_for_end(child) is :exited(0) { panic("it didn't end cleanly") }
+    var designer = Designer.start()
+    designer.wait_for("Impossible: q")
+    designer.press("4l", "English is locked.")
+    designer.press("a440\r", "No swap of unpinned keys")
+    designer.quit_with("sq")
   }
 }
 
 // Each p retypes the sample. The pause makes that as slow as a far larger sample would.
 fn stop_while_busy() {
-  child = start()
-  terminal = Exec.stream(child, :input) else panic("it has no terminal")
-  var screen = tui.Pane.new(80, 24, 0)
-  wait_for(terminal, edit screen, "Switches 100,001")
-  terminal.add("\x1b[B\r\u{5d0}\r".bytes)
-  wait_for(terminal, edit screen, "W in en: alef")
-  terminal.add(("\x1b[B" + "p".repeat(8)).bytes)
-  signal_after(200ms, child, :term)
-  signal_after(200ms, child, :stop)
-  signal_after(7s, child, :cont)
+  set_up(mixed_sample())
+  var designer = Designer.start()
+  designer.wait_for("Switches 100,001")
+  designer.press("{down}\r\u{5d0}\r", "W in en: alef")
+  designer.type_text(down + "p".repeat(8))
+  designer.signal_after(200ms, :term)
+  designer.signal_after(200ms, :stop)
+  designer.signal_after(7s, :cont)
 
-  printed = single_spaced(read_to_end(terminal))
+  printed = designer.wait_for_end(:killed(15))
   if not printed.contains("W no alef W") { panic("the unsaved layout wasn't printed") }
-  if not exec.wait_for_end(child) is :killed(15) { panic("it didn't end by the signal") }
-}
-
-fn press_slowly(terminal: net.Conn, keys: [Str]) {
-  for key in keys {
-    _ = tasks.sleep(100ms)
-    terminal.add(key.bytes)
-  }
 }
 
 fn press_keys_during_plans() {
-  child = start()
-  terminal = Exec.stream(child, :input) else panic("it has no terminal")
-  var screen = tui.Pane.new(80, 24, 0)
-  wait_for(terminal, edit screen, "2,476,805")
-  terminal.add("4a440\r".bytes)
-  wait_for(terminal, edit screen, "Making a plan…")
-  press_slowly(terminal, ["\x1b", "u", "s"])
-  wait_for(terminal, edit screen, "all saved", max_silence: 60s)
-  wait_for(terminal, edit screen, "2,476,805 (+458,400)")
+  set_up(team_text.repeat(800))
+  var designer = Designer.start()
+  designer.wait_for("2,476,805")
+  designer.press("4a440\r", "Making a plan…")
+  designer.type_slowly([escape, "u", "s"])
+  designer.wait_for("all saved", max_silence: 60s)
+  designer.wait_for("2,476,805 (+458,400)")
   if io.read_text("layout.txt") != standard_table { panic("the plan wasn't undone") }
 
-  press_slowly(terminal, ["a12", "\r", "\r", "\r"])
-  wait_for(terminal, edit screen, "2,340,805")
-  terminal.add("5".bytes)
-  wait_for(terminal, edit screen, "12 cells changed, on 4 keys")
-  terminal.add("qd".bytes)
-
-  _ = read_to_end(terminal)
-  if not exec.wait_for_end(child) is :exited(0) { panic("it didn't end cleanly") }
+  designer.type_slowly(["a12", "\r", "\r", "\r"])
+  designer.wait_for("2,340,805")
+  designer.press("5", "12 cells changed, on 4 keys")
+  designer.quit_with("qd")
 }
 
 // Returns how long it took from the start until the screen showed what's expected.
-fn press_keys_during_start(delay: Duration, keys: Str, expected: Str) -> Duration {
+fn time_start(delay: Duration, keys: Str, expected: Str) -> Duration {
   started_at = Clock.monotonic()
-  child = start()
-  terminal = Exec.stream(child, :input) else panic("it has no terminal")
-  var screen = tui.Pane.new(80, 24, 0)
+  var designer = Designer.start()
   _ = tasks.sleep(delay)
-  terminal.add(keys.bytes)
-  wait_for(terminal, edit screen, expected, max_silence: 60s)
+  designer.type_text(keys)
+  designer.wait_for(expected, max_silence: 60s)
   time_taken = Clock.monotonic() - started_at
-  terminal.add("\x03".bytes)
-
-  _ = read_to_end(terminal)
-  if not exec.wait_for_end(child) is :exited(130) { panic("it didn't end by Ctrl-C") }
+  designer.quit_with(ctrl_c, exit_code: 130)
   time_taken
 }
 
+// Nearly all of the start goes on typing the sample, so the keys come in the middle of that.
+fn press_keys_during_start() {
+  set_up(team_text.repeat(6500), standard_table)
+  time_to_start = time_start(0s, "", "Effort")
+  _ = time_start(time_to_start / 2, "\rz\r", "Q in en: z")
+}
+
 fn main() {
-  // Each mixed line takes two switches, and the Hebrew lines take one between them all.
-  mixed = "\u{5db}\u{5df}, queue.push(café)\n".repeat(50_000)
-  io.save("sample.txt", mixed + "\u{5db}\u{5df}\n".repeat(50_000))
-  stop_while_busy()
   edit_and_save()
   plan_and_save()
   lock_and_plan()
-
-  io.remove("layout.txt")
-  io.save("sample.txt", team_text.repeat(800))
+  stop_while_busy()
   press_keys_during_plans()
-
-  // Nearly all of the start goes on typing the sample, so the keys come in the middle of that.
-  io.save("sample.txt", team_text.repeat(6500))
-  time_to_start = press_keys_during_start(0s, "", "Effort")
-  _ = press_keys_during_start(time_to_start / 2, "\rz\r", "Q in en: z")
+  press_keys_during_start()
 }
