@@ -1,6 +1,7 @@
 // Types into the built program, PROGRAM, on a terminal of its own, and checks what it draws,
 // saves and prints. Each scene sets up its own files, so they can run in any order.
 import exec
+import file_details
 import io
 import settings
 import tasks
@@ -12,6 +13,7 @@ const standard_table: Str = embed "../src/standard.txt"
 
 const escape = "\x1b"
 const down = "\x1b[B"
+const delete = "\x1b[3~"
 const ctrl_c = "\x03"
 
 // About a megabyte. Each mixed line takes two switches, and the Hebrew lines take one between them
@@ -161,6 +163,33 @@ fn stop_while_busy() {
   if not printed.contains("W no alef W") { panic("the unsaved layout wasn't printed") }
 }
 
+fn stop_during_plan() {
+  set_up(team_text.repeat(800))
+  var designer = Designer.start()
+  designer.wait_for("2,476,805")
+  designer.press("4a12\r", "Making a plan…")
+  designer.signal_after(0s, :term)
+
+  printed = designer.wait_for_end(:killed(15))
+  if not ["E no k", "O no j", "J no e", "K no o"].all(row => printed.contains("\n{row} ")) {
+    panic("the planned layout wasn't printed")
+  }
+
+  if io.exists("layout.txt") { panic("a file was made") }
+}
+
+// Nobody writes to the pipe, so reading it would never end.
+fn quit_with_pipe_for_file() {
+  set_up(team_text)
+  var designer = Designer.start()
+  designer.wait_for("3,101")
+  designer.press("{delete}s", "all saved")
+  io.remove("layout.txt")
+  file_details.make_pipe("layout.txt", 0o600)
+  designer.press("q", "Save your edits before you quit?")
+  designer.quit_with("d")
+}
+
 fn press_keys_during_plans() {
   set_up(team_text.repeat(800))
   var designer = Designer.start()
@@ -201,6 +230,8 @@ fn main() {
   plan_and_save()
   lock_and_plan()
   stop_while_busy()
+  stop_during_plan()
+  quit_with_pipe_for_file()
   press_keys_during_plans()
   press_keys_during_start()
 }
