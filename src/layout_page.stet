@@ -3,11 +3,12 @@ import extra/term_ui as ui
 import ./app { App }
 import ./board { Key }
 import ./commands
-import ./draft { Draft }
 import ./figures
 import ./grid
+import ./layout { Action, Cell }
 import ./names
 import ./styles
+import ./word_dialog { Answer, Draft, Wording }
 
 const page_rows = 10
 
@@ -25,7 +26,15 @@ pub fn show(edit app: App, edit draft: Draft?, absent_keys: [Key]) {
   if ui.is_pressed(:escape) { app.unmark() }
   if commands.is_pressed(:pin) { app.toggle_pin() }
 
-  if edit draft is some(open) and ask_for_action(edit app, edit open) { draft = none }
+  edit open = draft else return
+  match ask_for_action(app.cursor, edit open) {
+    :waiting => {}
+    :canceled => draft = none
+    :accepted(action) => {
+      app.assign(action)
+      draft = none
+    }
+  }
 }
 
 fn show_absent(keys: [Key]) {
@@ -61,41 +70,24 @@ fn handle_movement(edit app: App) {
   if ui.is_pressed(:page_down) { app.move_cursor(page_rows, 0) }
 }
 
-// Returns true when the dialog should close.
-fn ask_for_action(edit app: App, edit draft: Draft) -> Bool {
-  var is_done = false
-  ui.dialog("assign", "Assign {app.cursor.label()}", width: :fixed(64), () => {
-    if ui.text_input("action", edit draft.text) {
-      if names.parse_action(draft.text) is some(action) {
-        app.assign(action)
-        is_done = true
-      } else {
-        draft.was_refused = true
-      }
-    }
-
-    draft.follow_typing()
-    show_hints(draft)
-    if ui.is_pressed(:escape, help: "cancel") { is_done = true }
-  })
-
-  is_done
-}
-
-fn show_hints(draft: Draft) {
-  if draft.was_refused {
-    ui.label("That isn't one character or a known name.", style: styles.bad)
-  } else {
-    ui.label(if draft.text.is_empty() { "" } else { names.matching(draft.text).join(" ") })
-  }
-
-  ui.text(
-    """
+fn ask_for_action(cell: Cell, edit draft: Draft) -> Answer<Action> {
+  wording = Wording {
+    title: "Assign {cell.label()}",
+    refusal: "That isn't one character or a known name.",
+    footnote: """
       Type one of these, and press Enter:
         a character    a  é  alef  final-mem  space  U+2014
         an accent key  dead-acute  dead-dagesh
         a layer key    Shift  AltGr  Switch
       """,
-    style: styles.muted,
+  }
+
+  word_dialog.ask(
+    edit draft,
+    wording,
+    word => names.parse_action(word),
+    typed => {
+      ui.label(if typed.is_empty() { "" } else { names.matching(typed).join(" ") })
+    },
   )
 }

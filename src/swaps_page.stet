@@ -4,12 +4,12 @@ import ./app { App }
 import ./board { Key }
 import ./changes { changed_cells }
 import ./commands
-import ./draft { Draft }
 import ./figures
 import ./layout { Layout, Swap, layers }
 import ./names
 import ./styles
 import ./swaps { Suggestion, keeps_locked_cells, keeps_pinned_keys }
+import ./word_dialog { Answer, Draft, Wording }
 
 const row_width = 78
 const language_width = 9
@@ -75,7 +75,7 @@ pub fn show(edit app: App, edit state: State) {
   match ask_for_limit(app, edit draft) {
     :waiting => {}
     :canceled => state.draft = none
-    :limit(limit) => state = State {
+    :accepted(limit) => state = State {
       selected: state.selected,
       accepted_limit: limit,
       ignores_enter: true,
@@ -91,32 +91,23 @@ pub fn make_plan(edit app: App, edit state: State, max_changed: Size) {
   state.accepted_limit = none
 }
 
-type Answer = waiting | canceled | limit(Size)
+fn ask_for_limit(app: App, edit draft: Draft) -> Answer<Size> {
+  wording = Wording {
+    title: "Make a plan",
+    question: "What's the most cells that may be changed?",
+    refusal: "That isn't a whole number.",
+  }
 
-fn ask_for_limit(app: App, edit draft: Draft) -> Answer {
-  var answer = Answer.waiting
-  ui.dialog("plan", "Make a plan", width: :fixed(64), () => {
-    ui.text("What's the most cells that may be changed?")
-    if ui.text_input("limit", edit draft.text) {
-      // A number that's too large to hold allows every cell, as the largest one does.
-      match draft.text.bytes.parse_size_clamped() {
-        some(limit) => answer = :limit(limit)
-        none => draft.was_refused = true
-      }
-    }
-
-    draft.follow_typing()
-    if draft.was_refused {
-      ui.label("That isn't a whole number.", style: styles.bad)
-    } else {
+  // A number that's too large to hold allows every cell, as the largest one does.
+  word_dialog.ask(
+    edit draft,
+    wording,
+    word => word.bytes.parse_size_clamped(),
+    _ => {
       count = changed_cells(app.known, app.replay.layout).size.with_commas()
       ui.label("Your earlier edits count too: {count} so far.", style: styles.muted)
-    }
-
-    if ui.is_pressed(:escape, help: "cancel") { answer = :canceled }
-  })
-
-  answer
+    },
+  )
 }
 
 // A row that's too long even without its padding wraps, so that all that would move is listed.

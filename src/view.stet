@@ -4,7 +4,6 @@ import extra/term_ui as ui
 import ./app { App }
 import ./changes_page
 import ./commands
-import ./draft { Draft }
 import ./impossible_page
 import ./layout { Layout }
 import ./layout_file { ChangedElsewhere, LayoutFile }
@@ -13,6 +12,7 @@ import ./messages_page
 import ./names
 import ./styles
 import ./swaps_page
+import ./word_dialog { Draft }
 
 // Keys that are pressed while the program is busy arrive together, and Escape with another key
 // behind it would then be read as Alt and that key.
