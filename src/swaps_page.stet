@@ -1,5 +1,6 @@
 // The page that suggests swaps, and applies the one that's chosen, or a whole plan.
 import extra/term_ui as ui
+import extra/tui { Event }
 import ./app { App }
 import ./board { Key }
 import ./changes { changed_cells }
@@ -15,25 +16,37 @@ const row_width = 78
 const language_width = 9
 const key_width = 26
 
-pub data State {
-  selected: Size = 0,
-  // The limit for a plan, while that's being asked for.
-  draft: Draft? = none,
-  // The limit once it's accepted, until `make_plan` is done.
-  accepted_limit: Size? = none,
-  // From a plan until some other key is pressed, since a repeated Enter was meant for the dialog.
-  ignores_enter: Bool = false,
-  no_swap_fits: Bool = false,
+// A plan goes through these stages in order, and ends in `made` or `nothing_fit`. Enter does
+// nothing in those two, since a repeated one was meant for the dialog. Any other key ends them.
+type PlanStage = idle | asking(Draft) | making(max_changed: Size) | made | nothing_fit
+
+table PlanStage.allows_enter(self) -> Bool {
+  :idle or :asking(_)                 => true
+  :making(_) or :made or :nothing_fit => false
 }
+
+// A paste isn't a key, so it only takes the notice away.
+fn PlanStage.follow(edit self, event: Event) {
+  if self is not :made | :nothing_fit { return }
+  match event {
+    :key(:enter, _) => {}
+    :key(_, _) => self = :idle
+    else => self = :made
+  }
+}
+
+pub type State { selected: Size = 0, plan: PlanStage = :idle }
+
+pub fn State.new() -> State { State {} }
+
+pub fn State.is_making_plan(self) -> Bool { @plan is :making(_) }
 
 pub fn show(edit app: App, edit state: State) {
   claim keeps_pinned_keys(old app.replay.layout, app.replay.layout)
   claim keeps_locked_cells(old app.replay.layout, app.replay.layout, app.locked)
 
   ui.intercept_keys(event => {
-    if event is :key(:enter, _) { return false }
-    if event is :key(_, _) { state.ignores_enter = false }
-    state.no_swap_fits = false
+    state.plan.follow(event)
     false
   })
 
@@ -42,11 +55,41 @@ pub fn show(edit app: App, edit state: State) {
     state.selected = 0
   }
 
+  suggestions = app.suggest_swaps()
+  state.selected = show_list(app, suggestions, state.selected)
+  show_plan_notice(state.plan)
+  ui.separator()
+  figures.show(app)
+
+  if state.plan.allows_enter()
+      and suggestions.get(state.selected) is some(chosen)
+      and ui.is_pressed(:enter, help: "swap") {
+    app.swap_keys(chosen.swap)
+    state.selected = 0
+  }
+
+  offer_plan(app, edit state.plan)
+}
+
+// Makes the plan whose limit has been accepted, if there is one.
+pub fn make_plan(edit app: App, edit state: State) {
+  claim keeps_pinned_keys(old app.replay.layout, app.replay.layout)
+  claim keeps_locked_cells(old app.replay.layout, app.replay.layout, app.locked)
+
+  :making(max_changed) = state.plan else return
+  if app.make_plan(max_changed) {
+    state = State { selected: 0, plan: :made }
+  } else {
+    state.plan = :nothing_fit
+  }
+}
+
+// Returns the row that's now selected.
+fn show_list(app: App, suggestions: [Suggestion], selected: Size) -> Size {
   if app.locked is some(language) {
     ui.label("{language.label} is locked.", style: styles.notice)
   }
 
-  suggestions = app.suggest_swaps()
   if suggestions.is_empty() {
     condition = app.locked.map(language => " that leaves {language.label} alone") else ""
     ui.text("No swap of unpinned keys{condition} was found to save effort.")
@@ -54,41 +97,28 @@ pub fn show(edit app: App, edit state: State) {
     ui.label(columns("Language", "Swap", "With", "Saves at least"), style: styles.heading)
   }
 
-  state.selected = ui.list("swaps", suggestions.size, state.selected, index => {
+  ui.list("swaps", suggestions.size, selected, index => {
     show_suggestion(app.replay.layout, suggestions[index])
   })
+}
 
-  if state.accepted_limit is not none { ui.label("Making a plan…", style: styles.notice) }
-  if state.no_swap_fits { ui.label("No swap fits.", style: styles.notice) }
-  ui.separator()
-  figures.show(app)
-
-  if not state.ignores_enter
-      and suggestions.get(state.selected) is some(chosen)
-      and ui.is_pressed(:enter, help: "swap") {
-    app.swap_keys(chosen.swap)
-    state.selected = 0
-  }
-
-  if commands.is_pressed(:plan) { state.draft = Draft {} }
-  edit draft = state.draft else return
-  match ask_for_limit(app, edit draft) {
-    :waiting => {}
-    :canceled => state.draft = none
-    :accepted(limit) => state = State {
-      selected: state.selected,
-      accepted_limit: limit,
-      ignores_enter: true,
-    }
+fn show_plan_notice(stage: PlanStage) {
+  match stage {
+    :making(_) => ui.label("Making a plan…", style: styles.notice)
+    :nothing_fit => ui.label("No swap fits.", style: styles.notice)
+    :idle | :asking(_) | :made => {}
   }
 }
 
-pub fn make_plan(edit app: App, edit state: State, max_changed: Size) {
-  claim keeps_pinned_keys(old app.replay.layout, app.replay.layout)
-  claim keeps_locked_cells(old app.replay.layout, app.replay.layout, app.locked)
-
-  if app.make_plan(max_changed) { state.selected = 0 } else { state.no_swap_fits = true }
-  state.accepted_limit = none
+fn offer_plan(app: App, edit stage: PlanStage) {
+  if commands.is_pressed(:plan) { stage = :asking(Draft {}) }
+  if edit stage is :asking(draft) {
+    match ask_for_limit(app, edit draft) {
+      :waiting => {}
+      :canceled => stage = :idle
+      :accepted(limit) => stage = :making(limit)
+    }
+  }
 }
 
 fn ask_for_limit(app: App, edit draft: Draft) -> Answer<Size> {

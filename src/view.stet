@@ -34,7 +34,7 @@ pub type State {
   page: Page = :layout,
   draft: Draft? = none,
   position: messages_page.Position = messages_page.Position {},
-  swaps: swaps_page.State = swaps_page.State {},
+  swaps: swaps_page.State = swaps_page.State.new(),
   alert: Alert? = none,
 }
 
@@ -67,9 +67,9 @@ pub fn show_and_plan(edit state: State, draw_now: fn(State)) {
   claim state.app.replay.texts() == (old state.app.replay).texts()
 
   show(edit state)
-  max_changed = state.swaps.accepted_limit else return
+  if not state.swaps.is_making_plan() { return }
   draw_now(state)
-  swaps_page.make_plan(edit state.app, edit state.swaps, max_changed)
+  swaps_page.make_plan(edit state.app, edit state.swaps)
 }
 
 // This runs several times for each key, so outside a handler it changes only what's safe to repeat.
