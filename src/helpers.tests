@@ -1,6 +1,8 @@
+// Samples and layouts that many tests use.
 import ./board { Key, Stroke }
 import ./layout { Layout, layers }
 import ./names
+import ./plain_table { standard }
 import ./sample
 
 pub const team_text: Str = embed "../example/team.txt"
@@ -21,6 +23,19 @@ pub fn layout_of(cells: [Str]) -> Layout {
 
   layout
 }
+
+pub fn pin_all_but(take layout: Layout, free_keys: [Key]) -> Layout {
+  for key in Key.all { layout.set_pinned(key, not free_keys.has(key)) }
+  layout
+}
+
+pub fn with_q_pinned() -> Layout {
+  var layout = standard()
+  layout.set_pinned(:q, true)
+  layout
+}
+
+pub fn single_spaced(text: Str) -> Text { text.words().list().join(" ") }
 
 // Reads a stroke such as "RAlt+LShift+J".
 pub fn stroke_of(label: Str) -> Stroke {

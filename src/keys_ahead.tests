@@ -1,24 +1,12 @@
 // Keys that are pressed while the program is busy reach it together, as they do in these tests.
 import server/scenarios { read_file, wait }
-import ./helpers { team_text }
-import ./layout { Layout }
-import ./main as program
+import ./helpers { team_text, with_q_pinned }
 import ./plain_table { format, standard }
 import ./test_screen { down, right }
-import ./test_terminal { frame_of, frames_after, press, printed, shows, start_designer }
+import ./test_terminal { frame_of, frames_after, on_sample, press, printed, shows, start_designer }
 
 const click = "\x1b[<0;20;4M"
 const small_sample = "quick \u{5d0}\u{5d5}\ntop —\n"
-
-fn with_q_pinned() -> Layout {
-  var layout = standard()
-  layout.set_pinned(:q, true)
-  layout
-}
-
-fn on_sample(sample: Str, scene: fn()) {
-  scenarios.run(program.main, autostart: false, files: [("sample.txt", sample)], scene)
-}
 
 test "a plan is undone by a u that comes right after Escape" with scenarios {
   on_sample(team_text, () => {

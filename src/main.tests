@@ -2,6 +2,7 @@
 import sockets { FakeSignals }
 import system { FakeDisk, FakeEnv, FakeLog, FakeStdin, FakeStdout }
 import unix { FakeTerminal }
+import ./helpers { with_q_pinned }
 import ./layout { layers }
 
 fn disk_with_sample() -> FakeDisk {
@@ -74,9 +75,7 @@ test "one argument is too few and four are too many, and no file is made" {
 test "edits that Ctrl-C would lose are printed as a table" {
   run_as_written()
   Stdin.after(1s, "p\x03")
-  var edited = plain_table.standard()
-  edited.set_pinned(:q, true)
-  expect main() == 130 and Stdout.out.contains(plain_table.format(edited))
+  expect main() == 130 and Stdout.out.contains(plain_table.format(with_q_pinned()))
 }
 
 test "edits that a signal would lose are printed too, but saved ones aren't" {

@@ -1,6 +1,6 @@
 import random
 import system { FakeDisk }
-import ./helpers { stroke_of }
+import ./helpers { stroke_of, team_sample }
 import ./layout { Layer }
 import ./model
 import ./plain_table { standard }
@@ -193,9 +193,7 @@ test "a message stays in English, at any cost, if a later one couldn't be typed 
   expect has_all(screen.press(""), ["Every message can be typed.", "Effort 74 ", "Switches 0 "])
 }
 
-const team_sample: Str = embed "../example/team.txt"
-
 test "the example's figures" {
-  var screen = Screen(standard(), sample.split_messages(team_sample))
+  var screen = Screen(standard(), team_sample())
   expect has_all(screen.press(""), ["in 17 of 19 messages", "Effort 3,101 ", "Switches 27 "])
 }

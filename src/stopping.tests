@@ -1,9 +1,8 @@
 // What becomes of a saved layout when the designer stops, and its file has changed meanwhile.
 import server/scenarios { HostProcess, main_host, read_file, remove_file, wait, write_file }
 import ./layout { layers }
-import ./main as program
 import ./plain_table { format, standard }
-import ./test_terminal { press, printed, shows, start_designer }
+import ./test_terminal { on_sample, press, printed, shows, start_designer }
 
 const delete = "\x1b[3~"
 const question = "Save your edits before you quit?"
@@ -14,12 +13,8 @@ fn table_without_q() -> Text {
   format(layout)
 }
 
-fn on_small_sample(scene: fn()) {
-  scenarios.run(program.main, autostart: false, files: [("sample.txt", "hi\n")], scene)
-}
-
 test "q asks if someone else has saved over my layout" with scenarios {
-  on_small_sample(() => {
+  on_sample("hi\n", () => {
     (first, second) = (start_designer(), start_designer())
     press(first, "{delete}s", "all saved")
     press(second, "ps", "Someone else")
@@ -38,7 +33,7 @@ test "q asks if someone else has saved over my layout" with scenarios {
 }
 
 test "q asks if my file was deleted, and s writes it again" with scenarios {
-  on_small_sample(() => {
+  on_sample("hi\n", () => {
     designer = start_designer()
     press(designer, "{delete}s", "all saved")
     remove_file("layout.txt")
@@ -49,7 +44,7 @@ test "q asks if my file was deleted, and s writes it again" with scenarios {
 }
 
 test "q asks if a folder has taken my file's place, and s says why it can't save" with scenarios {
-  on_small_sample(() => {
+  on_sample("hi\n", () => {
     designer = start_designer()
     press(designer, "{delete}s", "all saved")
     remove_file("layout.txt")
@@ -61,7 +56,7 @@ test "q asks if a folder has taken my file's place, and s says why it can't save
 }
 
 test "Ctrl-C prints my layout if its file was deleted, and makes no file" with scenarios {
-  on_small_sample(() => {
+  on_sample("hi\n", () => {
     designer = start_designer()
     press(designer, "{delete}s", "all saved")
     remove_file("layout.txt")
@@ -72,7 +67,7 @@ test "Ctrl-C prints my layout if its file was deleted, and makes no file" with s
 }
 
 test "q quits at once if the file is as I saved it" with scenarios {
-  on_small_sample(() => {
+  on_sample("hi\n", () => {
     designer = start_designer()
     press(designer, "{delete}s", "all saved")
     designer.type_text("q")
@@ -82,7 +77,7 @@ test "q quits at once if the file is as I saved it" with scenarios {
 
 test "q quits at once if I only opened the file, whatever became of it" with scenarios {
   is_deleted = each(true, false)
-  on_small_sample(() => {
+  on_sample("hi\n", () => {
     write_file("layout.txt", table_without_q())
     designer = start_designer()
     if is_deleted { remove_file("layout.txt") } else { write_file("layout.txt", "theirs") }
@@ -157,7 +152,7 @@ test "stopping asks or prints just when my layout isn't safe in its file" (
   last: Stop,
 ) with scenarios {
   set_time_limit(120s)
-  on_small_sample(() => {
+  on_sample("hi\n", () => {
     designer = start_designer()
     var layout = standard(), model = Model { table: format(standard()) }
     start: List<Step> = if saves_first { [:save] } else { [] }

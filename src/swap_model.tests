@@ -1,6 +1,7 @@
 // A slow model of a swap, written from README.md.
 import random
 import ./board { Key, Stroke }
+import ./helpers { pin_all_but }
 import ./layout { Action, Cell, Language, Layer, Layout, Level, Swap, layers }
 import ./model
 import ./replay { Replay }
@@ -144,12 +145,11 @@ pub fn random_layout(edit rng: random.Rng) -> Layout {
     }
   }
 
-  for key in Key.all {
-    is_free = if model.keys.has(key) { rng.below(5) > 0 } else { rng.below(20) == 0 }
-    layout.set_pinned(key, not is_free)
-  }
+  free_keys = Key.all.filter(key => {
+    if model.keys.has(key) { rng.below(5) > 0 } else { rng.below(20) == 0 }
+  })
 
-  layout
+  pin_all_but(layout, free_keys)
 }
 
 // What has to hold after any swap or plan.

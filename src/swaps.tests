@@ -1,24 +1,23 @@
 import random
-import ./helpers { layout_of }
+import ./helpers { layout_of, pin_all_but }
 import ./layout { layers }
 import ./model
 import ./plain_table { standard }
 import ./swap_model
 
 test "the commonest character goes to the easiest key that isn't pinned" {
-  var layout = layout_of(["= en a", "= en+shift A", "= he alef", "Q en b", "R en c"])
-  for key in Key.all { layout.set_pinned(key, not key is :equals | :q | :r) }
+  free_keys: List<Key> = [:equals, :q, :r]
+  cells: List<Str> = ["= en a", "= en+shift A", "= he alef", "Q en b", "R en c"]
+  layout = pin_all_but(layout_of(cells), free_keys)
   swap = Swap { language: :english, first: :equals, second: :r }
   expect suggest(Replay(layout, ["aab"]), none) == [Suggestion { swap, saving: 2 * (9 - 3) }]
 
-  var expected = layout_of(["R en a", "R en+shift A", "= he alef", "Q en b", "= en c"])
-  for key in Key.all { expected.set_pinned(key, layout.is_pinned(key)) }
-  expect layout.swapped(swap) == expected
+  expected = layout_of(["R en a", "R en+shift A", "= he alef", "Q en b", "= en c"])
+  expect layout.swapped(swap) == pin_all_but(expected, free_keys)
 }
 
 test "a swap counts a message that starts in Hebrew as Hebrew" {
-  var layout = layout_of(["Caps en Switch", "= he alef"])
-  for key in Key.all { layout.set_pinned(key, not key is :equals | :f) }
+  layout = pin_all_but(layout_of(["Caps en Switch", "= he alef"]), [:equals, :f])
   swap = Swap { language: :hebrew, first: :equals, second: :f }
   expect suggest(Replay(layout, ["\u{5d0}", "\u{5d0}"]), none)
     == [Suggestion { swap, saving: 2 * (9 - 1) }]
@@ -31,8 +30,7 @@ test "nothing is suggested if nothing would help" {
 test "a suggestion saves what it promised, loses no message and leaves pinned keys alone" {
   var rng = random.new(3), tried_count = 0
   for _ in 0..500 {
-    var layout = model.random_layout(edit rng)
-    for key in Key.all { layout.set_pinned(key, rng.below(2) == 0) }
+    layout = pin_all_but(model.random_layout(edit rng), Key.all.filter(_ => rng.below(2) != 0))
     before = Replay(layout, model.random_sample(edit rng))
     for suggestion in suggest(before, none) {
       tried_count += 1
@@ -72,7 +70,7 @@ test "the suggestions are the ten best that share no key" {
   var layout = standard(), rng = random.new(4), sizes = List<Int>()
   layout.assign(:b, Layer { language: :english, level: :both }, :character('ß'))
   for round in 0..20 {
-    for key in Key.all { layout.set_pinned(key, rng.below(20) < round) }
+    layout = pin_all_but(layout, Key.all.filter(_ => rng.below(20) >= round))
     replay = Replay(layout, ["Éxtra ßß, my \u{5d8}\u{5e0}\u{5bc}\u{5e4} 1=6\n", "\u{5d0}Yy", "ñ"])
     suggestions = suggest(replay, none)
     expect suggestions == plain_suggestions(replay, none)
@@ -111,8 +109,7 @@ test "with shared cells and free modifiers, swaps follow the model and do no har
 test "a swap is refused if it would change whether an unused cell is available" {
   key: Str = each("F", "=", "Q")
   cells: List<Str> = ["Caps en Switch", "= he Shift", "J he+shift alef", "Q en Shift", "W en Shift"]
-  var layout = layout_of(cells + ["{key} en+shift x", "{key} he+shift x"])
-  for other in Key.all { layout.set_pinned(other, not other is :equals | :f) }
+  layout = pin_all_but(layout_of(cells + ["{key} en+shift x", "{key} he+shift x"]), [:equals, :f])
   expect suggest(Replay(layout, ["\u{5d0}"]), none).size == if key == "Q" { 1 } else { 0 }
 }
 
@@ -135,26 +132,22 @@ test "with a language locked, swaps follow the model, leave it alone and do no h
   expect tried_count > 100
 }
 
-fn on_equals_and_f(cells: [Str]) -> Layout {
-  var layout = layout_of(cells)
-  for key in Key.all { layout.set_pinned(key, not key is :equals | :f) }
-  layout
-}
-
 test "with Hebrew locked, an English swap is left out if a shared cell would change Hebrew" {
   (key, level): (Str, Str) = (each("=", "F"), each("+shift", "+altgr", "+both"))
-  replay = Replay(on_equals_and_f(["= en a", "{key} en{level} x", "{key} he{level} x"]), ["a"])
+  layout = layout_of(["= en a", "{key} en{level} x", "{key} he{level} x"])
+  replay = Replay(pin_all_but(layout, [:equals, :f]), ["a"])
   expect suggest(replay, none).size == 1 and suggest(replay, :hebrew) == []
 }
 
 test "with Hebrew locked, a shared cell may be traded for the same thing" {
-  replay = Replay(on_equals_and_f(["= en a", "= he a", "F en b", "F he a"]), ["a"])
+  layout = layout_of(["= en a", "= he a", "F en b", "F he a"])
+  replay = Replay(pin_all_but(layout, [:equals, :f]), ["a"])
   swap = Swap { language: :english, first: :equals, second: :f }
   expect suggest(replay, :hebrew) == [Suggestion { swap, saving: 9 - 1 }]
 }
 
 test "with English locked, no English swap is suggested, even one that changes only Hebrew" {
-  layout = on_equals_and_f(["Caps en Switch", "= en a", "= he alef", "F en a", "F he a"])
-  replay = Replay(layout, ["\u{5d0}"])
+  layout = layout_of(["Caps en Switch", "= en a", "= he alef", "F en a", "F he a"])
+  replay = Replay(pin_all_but(layout, [:equals, :f]), ["\u{5d0}"])
   expect suggest(replay, none).size == 1 and suggest(replay, :english) == []
 }

@@ -1,6 +1,6 @@
 import system { FakeDisk }
 import ./board { Key }
-import ./helpers { layout_of, team_sample }
+import ./helpers { layout_of, pin_all_but, team_sample }
 import ./layout { layers }
 import ./plain_table { standard }
 import ./test_screen { Screen, down, right, standard_screen, up }
@@ -15,31 +15,25 @@ test "a suggested swap can be taken, and isn't offered once its key is pinned" {
   expect text.contains("Hebrew T (alef) D (gimel) 2") and not text.contains("(q Q)")
 }
 
-// Every other key is pinned, which leaves two easy keys and two hard ones.
-fn on_four_keys(cells: [Str]) -> Layout {
-  var layout = layout_of(cells)
-  for key in Key.all { layout.set_pinned(key, not key is :equals | :q | :f | :l) }
-  layout
-}
-
 test "Enter takes the selected swap, and no other" {
   (row, described, cells) = each(
     (0, "English = (a) F (empty) 24", ["F en a", "Q en b", "Q he alef"]),
     (1, "English Q (b) L (empty) 6", ["= en a", "L en b", "Q he alef"]),
     (2, "Hebrew Q (alef) F (empty) 4", ["= en a", "Q en b", "F he alef"]),
   )
-  layout = on_four_keys(["= en a", "Q en b", "Q he alef", "Caps en Switch"])
+  free_keys: List<Key> = [:equals, :q, :f, :l]  // Two are hard to press, and two are easy.
+  layout = pin_all_but(layout_of(["= en a", "Q en b", "Q he alef", "Caps en Switch"]), free_keys)
   var screen = Screen(layout, ["aaabb\u{5d0}"])
   _ = screen.press("4" + down.repeat(row))
-  expect screen.highlighted().words().list().join(" ") == described
+  expect screen.highlighted() == described
 
   text = screen.press("\r")
   expect screen.state.app.replay.layout
-    == on_four_keys([cells[0], cells[1], cells[2], "Caps en Switch"])
+    == pin_all_but(layout_of([cells[0], cells[1], cells[2], "Caps en Switch"]), free_keys)
   expect not text.contains(described)
 
   // The selection goes back to the best swap that's left.
-  expect screen.highlighted().words().list().join(" ") == text.lines()[2]
+  expect screen.highlighted() == text.lines()[2]
 }
 
 test "ten swaps are listed if that many would help" {
@@ -62,12 +56,6 @@ fn suggestions_in(text: Str) -> List<Text> {
 // The key's cells on all eight layers.
 fn row_of(screen: Screen, key: Key) -> Text {
   layers.map(layer => names.of_action(screen.state.app.replay.layout.action(key, layer))).join(" ")
-}
-
-fn standard_with_free(keys: [Key]) -> Layout {
-  var layout = standard()
-  for key in Key.all { layout.set_pinned(key, not keys.has(key)) }
-  layout
 }
 
 test "an English swap takes the capitals along in Hebrew" {
@@ -97,7 +85,7 @@ test "an English swap takes the capitals along in Hebrew" {
 }
 
 test "a Hebrew swap leaves the capitals where they are" {
-  var screen = Screen(standard_with_free([:u, :f]), ["\u{5d5}".repeat(4) + "\n"])
+  var screen = Screen(pin_all_but(standard(), [:u, :f]), ["\u{5d5}".repeat(4) + "\n"])
   expect suggestions_in(screen.press("4")) == ["Hebrew U (vav holam) F (kaf) 8"]
   expect screen.press("\r5").contains(each("4 cells changed", "Effort 24 16"))
   expect row_of(screen, :u) == "u U -- -- kaf U -- --"
@@ -105,7 +93,7 @@ test "a Hebrew swap leaves the capitals where they are" {
 }
 
 test "a digit moves in both languages, and the Hebrew letter in its way moves too" {
-  var screen = Screen(standard_with_free([:four, :d]), ["44\n"])
+  var screen = Screen(pin_all_but(standard(), [:four, :d]), ["44\n"])
   expect suggestions_in(screen.press("4")) == ["English 4 (4 $ shekel) D (d D gimel) 8"]
   expect screen.press("\r5").contains("12 cells changed")
   expect row_of(screen, :d) == "4 $ shekel -- 4 $ shekel --"
@@ -113,7 +101,7 @@ test "a digit moves in both languages, and the Hebrew letter in its way moves to
 }
 
 test "a modifier isn't moved to a key that would have to be held to reach its own cell" {
-  var layout = standard_with_free([:f, :right_alt])
+  var layout = pin_all_but(standard(), [:f, :right_alt])
   layout.assign(:right_alt, layers[0], :empty)
   var screen = Screen(layout, ["\u{5d0}\u{5b8}\n"])
   expect suggestions_in(screen.press("4")) == ["Hebrew F (kaf) RAlt (AltGr) 2"]
@@ -124,7 +112,7 @@ test "a modifier isn't moved to a key that would have to be held to reach its ow
 }
 
 test "a long list of what would move is given whole, on a second row if need be" {
-  var layout = standard_with_free([:four, :backtick])
+  var layout = pin_all_but(standard(), [:four, :backtick])
   var screen = Screen(layout, ["```"])
   expect suggestions_in(screen.press("4"))
     == ["English ` (` ~ dead-grave ; geresh) 4 (4 $ shekel) 12"]
@@ -164,7 +152,7 @@ test "after a plan, Enter does nothing and isn't offered until another key is pr
   expect screen.press("\r") == planned
 
   expect screen.press(up).contains("enter swap")
-  expect screen.highlighted().words().list().join(" ") == "English T (t T) D (d D) 46"
+  expect screen.highlighted() == "English T (t T) D (d D) 46"
   expect screen.press("\r").contains("Effort 2,885")
 }
 
@@ -222,7 +210,7 @@ test "a limit that isn't a whole number is refused, and Escape cancels" {
 }
 
 test "a list that's wider than the whole screen is given whole too" {
-  var layout = standard_with_free([:backtick, :f])
+  var layout = pin_all_but(standard(), [:backtick, :f])
   for layer in layers { layout.assign(:f, layer, :character('\u{fb43}')) }
   var screen = Screen(layout, ["```"])
   listed = List<Text>.filled(4, "final-pe-with-dagesh").join(" ")
@@ -254,7 +242,7 @@ test "l selects the first row, which Enter then takes" {
   screen.session.resize((80, each(24, 14)))
   _ = screen.press("4" + down.repeat(7))
   _ = screen.press("l")
-  expect screen.highlighted().words().list().join(" ") == "Hebrew U (vav holam) D (gimel) 46"
+  expect screen.highlighted() == "Hebrew U (vav holam) D (gimel) 46"
   expect screen.press("\r").contains(each("Effort 3,055 (-46)", "English is locked."))
 }
 
@@ -290,7 +278,7 @@ test "a swap that was taken before the lock stays, and counts toward a plan's li
 
 test "each lock leaves the other language's swap of the same two keys" {
   (english, hebrew) = ("English [ ([ \{) , (, <) 6", "Hebrew [ (] }) , (tav >) 4")
-  var screen = Screen(standard_with_free([:left_bracket, :comma]), ["[[[\n", "\u{5e9}]]\n"])
+  var screen = Screen(pin_all_but(standard(), [:left_bracket, :comma]), ["[[[\n", "\u{5e9}]]\n"])
   text = screen.press("4")
   expect text.contains("Effort 47") and suggestions_in(text) == [english, hebrew]
   expect suggestions_in(screen.press("l")) == [hebrew]
@@ -338,14 +326,15 @@ test "an empty list says so if the lock is why" {
 test "with no lock, an empty list blames only the pins" {
   var screen = Screen(standard(), ["hello\n"])
   expect suggestions_in(screen.press("4")).size == 4
-  screen = Screen(standard_with_free([]), ["hello\n"])
+  screen = Screen(pin_all_but(standard(), []), ["hello\n"])
   expect screen.press("4").contains("\nNo swap of unpinned keys was found to save effort.\n")
 }
 
 test "an empty list gives just the conditions that the search was under" {
   set_time_limit(120s)
   message = each("f", "hello", "[[[", "\u{5e9}\u{5dc}\u{5d5}\u{5dd}", "hi \u{5d5}")
-  layout = each(standard(), standard_with_free([]), standard_with_free([:left_bracket, :comma]))
+  layout =
+    each(standard(), pin_all_but(standard(), []), pin_all_but(standard(), [:left_bracket, :comma]))
   var screen = Screen(layout, [message])
   _ = screen.press(each("4", "4a440\r"))
 

@@ -2,6 +2,7 @@
 import io
 import extra/term_ui as ui
 import extra/tui
+import ./helpers { single_spaced }
 import ./layout { Layout }
 import ./layout_file { LayoutFile }
 import ./plain_table { standard }
@@ -35,13 +36,13 @@ pub fn Screen.frame(edit self) -> tui.Frame {
 // Returns what's then on the screen, with each run of spaces made into one.
 pub fn Screen.press(edit self, keys: Str) -> Text {
   @session.send_keys(keys, uses_alt: view.uses_alt)
-  @frame().text().lines().map(line => line.words().list().join(" ")).join("\n")
+  @frame().text().lines().map(line => single_spaced(line)).join("\n")
 }
 
-pub fn Screen.highlighted(edit self) -> Text { ui.highlighted_text(@frame()).trim() }
+pub fn Screen.highlighted(edit self) -> Text { single_spaced(ui.highlighted_text(@frame())) }
 
 // The words that are drawn in a matching style, in reading order.
 pub fn Screen.words_where(edit self, matches: fn(tui.Style) -> Bool) -> Text {
   runs = @frame().runs().flat_map(row => row.filter(run => matches(run.style)))
-  runs.map(run => run.text).join(" ").words().list().join(" ")
+  single_spaced(runs.map(run => run.text).join(" "))
 }

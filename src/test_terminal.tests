@@ -1,8 +1,14 @@
-// Types into the real main on a simulated machine, for tests that run inside `scenarios.run`.
+// Types into the real main on a simulated machine, for tests that say `with scenarios`.
 import extra/tui
 import server/scenarios { HostProcess, becomes_true, start_command, wait }
+import ./main as program
 
 const end_of_frame = "\x1b[?2026l"
+
+// Runs the scene on a machine that has this sample, and no layout file.
+pub fn on_sample(sample: Str, scene: fn()) {
+  scenarios.run(program.main, autostart: false, files: [("sample.txt", sample)], scene)
+}
 
 pub fn start_designer(layout_name: Str = "layout.txt") -> HostProcess {
   designer = start_command("{layout_name} sample.txt", has_terminal: true)

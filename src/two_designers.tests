@@ -1,14 +1,13 @@
 // These tests run copies of the real main side by side, on a simulated machine.
 import server/scenarios { becomes_true, read_file }
-import ./main as program
-import ./test_terminal { press, shows, start_designer }
+import ./test_terminal { on_sample, press, shows, start_designer }
 
 fn file_has(text: Str) -> Bool {
   read_file("layout.txt") is some(table) and table.contains(text)
 }
 
 test "when two designers save at once, one is asked before replacing the other's" with scenarios {
-  scenarios.run(program.main, autostart: false, files: [("sample.txt", "hi\n")], () => {
+  on_sample("hi\n", () => {
     chars: List<Text> = ["ß", "ñ"]
     designers = chars.map(_ => start_designer())
     for index, designer in designers { press(designer, "\r{chars[index]}\r", "unsaved edits") }
