@@ -6,7 +6,8 @@ import ./helpers { layout_of, team_sample }
 import ./known_file
 import ./layout { Action, Layout, layers }
 import ./plain_table { standard }
-import ./test_screen { Screen, down, right, standard_screen }
+import ./test_keys { backspace, down, end, right }
+import ./test_screen { Screen, standard_screen }
 
 with Fs, Disk, FileInfo, FileControl = FakeDisk.new()
 
@@ -18,7 +19,7 @@ fn listed_in(text: Str) -> List<Text> {
 test "an edit is listed until it's undone, and a pin isn't a change" {
   var screen = standard_screen()
   expect screen.press("p5").lines()[1] == "Nothing has changed."
-  text = screen.press("1{right}\x7f5")
+  text = screen.press("1{right}{backspace}5")
   expect text.lines()[1] == "1 cell changed, on 1 key"
   expect listed_in(text) == ["Q in en+shift (Q to --)"]
   expect screen.press("u").lines()[1] == "Nothing has changed."
@@ -30,7 +31,8 @@ test "a saved edit is still a change, even if the known layout came from the sam
   io.save("layout.txt", plain_table.format(known))
   var screen = Screen.open([], known)
   expect screen.press("5").contains("Nothing has changed.")
-  expect screen.press("1{right}\x7fs5").contains(each("all saved", "1 cell changed, on 1 key"))
+  expect screen.press("1{right}{backspace}s5")
+    .contains(each("all saved", "1 cell changed, on 1 key"))
 }
 
 test "the list has just the cells that differ, in the table's order" {
@@ -61,7 +63,7 @@ test "a long list scrolls to its end" {
   var screen = Screen(Layout.blank(), [])
   expect listed_in(screen.press("5"))[0] == "` in en (` to --)"
   expect listed_in(screen.press(down))[0] == "` in en+shift (~ to --)"
-  expect listed_in(screen.press("\x1b[F")).last() == "RAlt in he+shift (AltGr to --)"
+  expect listed_in(screen.press(end)).last() == "RAlt in he+shift (AltGr to --)"
 }
 
 test "a lost message and a gained one are left out of both layouts' figures" {
@@ -103,7 +105,7 @@ test "each figure is given for both layouts, and follows an edit and its undo" {
 
 test "lost messages are counted with commas, and their first line has none" {
   var screen = Screen(standard(), List<Text>.filled(1500, "a") + List<Text>.filled(1200, "q"))
-  text = screen.press("\x7f5")
+  text = screen.press("{backspace}5")
   expect text.contains("in the 1,500 messages that both can type")
   expect text.contains("Lost: 1,200 messages, first on line 1501") and not text.contains("Gained")
 }
@@ -120,5 +122,6 @@ test "a saved layout can be the known one, for a new layout or for itself" {
 
   io.rename("mine.txt", "layout.txt")
   screen = Screen.open(team_sample(), known_file.load("layout.txt"))
-  expect screen.press("{right}\x7fs5").contains(each("all saved", "1 cell changed, on 1 key"))
+  expect screen.press("{right}{backspace}s5")
+    .contains(each("all saved", "1 cell changed, on 1 key"))
 }

@@ -6,7 +6,8 @@ import ./layout { Layer }
 import ./layout_file { LayoutFile }
 import ./names
 import ./plain_table { standard }
-import ./test_screen { Screen, down, standard_screen }
+import ./test_keys { down, escape }
+import ./test_screen { Screen, standard_screen }
 
 with Fs, Disk, FileInfo, FileControl = FakeDisk.new()
 
@@ -26,9 +27,9 @@ test "the letter commands work with the computer's keyboard in Hebrew" {
   expect screen.press(pe).contains("\nQ pin dalet")
   expect screen.press(vav).contains("\nQ dalet")
   expect screen.press(samekh).contains("x exchanges this cell with Q in en.")
-  expect screen.press("\x1b4{final_kaf}").contains("English is locked.")
+  expect screen.press("{escape}4{final_kaf}").contains("English is locked.")
   expect screen.press(shin).contains("Make a plan")
-  expect screen.press("\x1b1{pe}/").contains("Save your edits before you quit?")
+  expect screen.press("{escape}1{pe}/").contains("Save your edits before you quit?")
   _ = screen.press(gimel)
   expect screen.session.has_quit() and not LayoutFile.open("layout.txt").layout.is_pinned(:q)
 }

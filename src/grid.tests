@@ -1,6 +1,7 @@
 import system { FakeDisk }
 import ./helpers { layout_of }
-import ./test_screen { Screen, down, right }
+import ./test_keys { backspace, down, right }
+import ./test_screen { Screen }
 
 with Fs, Disk, FileInfo, FileControl = FakeDisk.new()
 
@@ -24,11 +25,11 @@ fn chained_layout() -> Layout {
 test "the cells that no keys lead to are struck out in red, after each edit" {
   (keys, expected) = each(
     ("", "2 5"),
-    ("\x7f", "AltGr Shift dead-dagesh 2 4 5 6 7"),
-    ("{down}\x7f", "AltGr 1 2 3 5"),
-    ("{down}{down}{right}\x7f", "2 3 5"),
-    ("{down}{down}{right.repeat(6)}\x7f", "dead-dagesh 2 5 7"),
-    ("\x7fu", "2 5"),
+    (backspace, "AltGr Shift dead-dagesh 2 4 5 6 7"),
+    ("{down}{backspace}", "AltGr 1 2 3 5"),
+    ("{down}{down}{right}{backspace}", "2 3 5"),
+    ("{down}{down}{right.repeat(6)}{backspace}", "dead-dagesh 2 5 7"),
+    ("{backspace}u", "2 5"),
   )
   var screen = Screen(chained_layout(), [])
   _ = screen.press(keys)

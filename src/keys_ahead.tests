@@ -2,16 +2,15 @@
 import server/scenarios { read_file, wait }
 import ./helpers { team_text, with_q_pinned }
 import ./plain_table { format, standard }
-import ./test_screen { down, right }
+import ./test_keys { backspace, click, ctrl_c, delete, down, escape, page_down, right }
 import ./test_terminal { frame_of, frames_after, on_sample, press, printed, shows, start_designer }
 
-const click = "\x1b[<0;20;4M"
 const small_sample = "quick \u{5d0}\u{5d5}\ntop —\n"
 
 test "a plan is undone by a u that comes right after Escape" with scenarios {
   on_sample(team_text, () => {
     designer = start_designer()
-    press(designer, "4a440\r\x1bus", "all saved")
+    press(designer, "4a440\r{escape}us", "all saved")
     expect shows(designer, "3,101") and read_file("layout.txt") == format(standard())
   })
 }
@@ -19,8 +18,8 @@ test "a plan is undone by a u that comes right after Escape" with scenarios {
 test "an assignment is canceled by an Escape that has more keys behind it" with scenarios {
   on_sample(team_text, () => {
     designer = start_designer()
-    press(designer, "p\rz\x1b{down}\r", "Assign W in en")
-    press(designer, "\x1bs", "all saved")
+    press(designer, "p\rz{escape}{down}\r", "Assign W in en")
+    press(designer, "{escape}s", "all saved")
     expect read_file("layout.txt") == format(with_q_pinned())
   })
 }
@@ -28,7 +27,7 @@ test "an assignment is canceled by an Escape that has more keys behind it" with 
 test "an exchange is canceled by an Escape that has more keys behind it" with scenarios {
   on_sample(team_text, () => {
     designer = start_designer()
-    press(designer, "px\x1b{down}{down}xs", "all saved")
+    press(designer, "px{escape}{down}{down}xs", "all saved")
     expect shows(designer, "x exchanges this cell with E in en.")
     expect read_file("layout.txt") == format(with_q_pinned())
   })
@@ -37,7 +36,7 @@ test "an exchange is canceled by an Escape that has more keys behind it" with sc
 test "Ctrl-C counts right after Escape" with scenarios {
   on_sample(team_text, () => {
     designer = start_designer()
-    designer.type_text("p\x1b\x03")
+    designer.type_text("p{escape}{ctrl_c}")
     expect designer.wait_for_exit(5s) == 130
     expect printed(designer).contains(format(with_q_pinned()))
   })
@@ -78,13 +77,13 @@ const phrases: List<List<Text>> = [
   ["u"],
   ["x"],
   ["\u{5d5}"],
-  ["\x7f"],
-  ["\x1b[3~"],
-  ["\x1b[6~"],
+  [backspace],
+  [delete],
+  [page_down],
   [down],
   [right],
   [click],
-  ["\x03"],
+  [ctrl_c],
 ]
 
 data Turn { starts_with_escape: Bool, phrase: u8 }
@@ -92,7 +91,7 @@ type Turns = List<Turn> where it.size <= 12
 
 fn keys_of(turn: Turn) -> List<Text> {
   phrase = phrases[turn.phrase % phrases.size]
-  if turn.starts_with_escape { ["\x1b"] + phrase } else { phrase }
+  if turn.starts_with_escape { [escape] + phrase } else { phrase }
 }
 
 test "keys that arrive together do just what they would one at a time" (turns: Turns)
@@ -121,7 +120,7 @@ test "every plan is announced, and Enter swaps only if it's offered and another 
   steps: SwapsSteps,
 ) with scenarios {
   set_time_limit(120s)
-  other_keys: List<Text> = [down, "\x1b", "l", "u", "s", "z", "4", "14", "a\x1b"]
+  other_keys: List<Text> = [down, escape, "l", "u", "s", "z", "4", "14", "a{escape}"]
   on_sample(small_sample, () => {
     designer = start_designer()
     press(designer, "4", "enter swap")

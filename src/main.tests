@@ -4,6 +4,7 @@ import system { FakeDisk, FakeEnv, FakeLog, FakeStdin, FakeStdout }
 import unix { FakeTerminal }
 import ./helpers { with_q_pinned }
 import ./layout { layers }
+import ./test_keys { ctrl_c }
 
 fn disk_with_sample() -> FakeDisk {
   var disk = FakeDisk.new()
@@ -29,7 +30,7 @@ test "q quits, and the terminal is put back" {
 
 test "Ctrl-C isn't a success" {
   run_as_written()
-  Stdin.after(1s, "\x03")
+  Stdin.after(1s, ctrl_c)
   expect main() == 130
 }
 
@@ -74,7 +75,7 @@ test "one argument is too few and four are too many, and no file is made" {
 
 test "edits that Ctrl-C would lose are printed as a table" {
   run_as_written()
-  Stdin.after(1s, "p\x03")
+  Stdin.after(1s, "p{ctrl_c}")
   expect main() == 130 and Stdout.out.contains(plain_table.format(with_q_pinned()))
 }
 

@@ -5,7 +5,8 @@ import ./layout { Layer }
 import ./model
 import ./plain_table { standard }
 import ./sample
-import ./test_screen { Screen, down, left, right, standard_screen }
+import ./test_keys { down, left, right }
+import ./test_screen { Screen, standard_screen }
 
 with Fs, Disk, FileInfo, FileControl = FakeDisk.new()
 

@@ -2,9 +2,9 @@
 import server/scenarios { HostProcess, main_host, read_file, remove_file, wait, write_file }
 import ./layout { layers }
 import ./plain_table { format, standard }
+import ./test_keys { ctrl_c, delete, escape }
 import ./test_terminal { on_sample, press, printed, shows, start_designer }
 
-const delete = "\x1b[3~"
 const question = "Save your edits before you quit?"
 
 fn table_without_q() -> Text {
@@ -23,7 +23,7 @@ test "q asks if someone else has saved over my layout" with scenarios {
 
     press(first, "q", question)
     expect read_file("layout.txt") == theirs and theirs != table_without_q()
-    press(first, "\x1b", "unsaved edits")
+    press(first, escape, "unsaved edits")
     press(first, "s", "Someone else has changed")
     press(first, "r", "all saved")
     expect read_file("layout.txt") == table_without_q()
@@ -60,7 +60,7 @@ test "Ctrl-C prints my layout if its file was deleted, and makes no file" with s
     designer = start_designer()
     press(designer, "{delete}s", "all saved")
     remove_file("layout.txt")
-    designer.type_text("\x03")
+    designer.type_text(ctrl_c)
     expect designer.wait_for_exit(5s) == 130 and printed(designer).contains(table_without_q())
     expect read_file("layout.txt") is none
   })
@@ -129,7 +129,7 @@ fn Model.stop(edit self, designer: HostProcess, stop: Stop) -> Bool {
   is_unsaved = @has_seen_loss or @table != (@last_saved else format(standard()))
   match stop {
     :quit => designer.type_text("q")
-    :ctrl_c => designer.type_text("\x03")
+    :ctrl_c => designer.type_text(ctrl_c)
     :sigint => designer.signal(:int)
     :sigterm => designer.signal(:term)
   }
@@ -140,7 +140,7 @@ fn Model.stop(edit self, designer: HostProcess, stop: Stop) -> Bool {
     expect printed(designer).contains(@table) == is_unsaved
   } else {
     expect shows(designer, question)
-    press(designer, "\x1b", "unsaved edits")
+    press(designer, escape, "unsaved edits")
   }
 
   has_ended

@@ -3,7 +3,8 @@ import ./board { Key }
 import ./helpers { layout_of, pin_all_but, team_sample }
 import ./layout { layers }
 import ./plain_table { standard }
-import ./test_screen { Screen, down, right, standard_screen, up }
+import ./test_keys { backspace, down, escape, paste, right, up }
+import ./test_screen { Screen, standard_screen }
 
 with Fs, Disk, FileInfo, FileControl = FakeDisk.new()
 
@@ -159,14 +160,14 @@ test "after a plan, Enter does nothing and isn't offered until another key is pr
 test "a limit may start with a zero, and a paste after the plan doesn't bring Enter back" {
   var screen = Screen(standard(), team_sample())
   expect screen.press("4a012\r").contains("Effort 2,931 (-170)")
-  text = screen.press("\x1b[200~abc\x1b[201~\r")
+  text = screen.press(paste("abc") + "\r")
   expect text.contains("Effort 2,931") and not text.contains("enter swap")
 }
 
 test "a paste takes away the notice that no swap fits, and doesn't bring Enter back" {
   var screen = Screen(standard(), team_sample())
   expect screen.press("4a1\r").contains("No swap fits.")
-  text = screen.press("\x1b[200~abc\x1b[201~\r")
+  text = screen.press(paste("abc") + "\r")
   expect text.contains("Effort 3,101") and not text.contains("enter swap")
   expect not text.contains("No swap fits.")
 }
@@ -203,7 +204,7 @@ test "a limit that isn't a whole number is refused, and Escape cancels" {
   var screen = Screen(standard(), team_sample())
   typed = each("-1", "ten", "", "6.5", "6x", "+6", "qus")
   expect screen.press("4a{typed}\r").contains("That isn't a whole number.")
-  text = screen.press("\x1b")
+  text = screen.press(escape)
   expect not text.contains("Make a plan") and not text.contains("No swap fits.")
   expect screen.state.app.replay.layout == standard() and not screen.session.has_quit()
   expect screen.press("a6\r").contains("Effort 3,005")
@@ -292,7 +293,7 @@ test "each lock leaves the other language's swap of the same two keys" {
 
 test "a locked language can be edited by hand, and the lock isn't saved" {
   var screen = Screen(standard(), team_sample())
-  expect screen.press("4l1{right}\x7f5").contains("1 cell changed, on 1 key")
+  expect screen.press("4l1{right}{backspace}5").contains("1 cell changed, on 1 key")
   expect changed_labels(screen) == ["Q in en+shift"]
   expect screen.press("s4").contains(each("all saved", "English is locked."))
   _ = screen.press("q")

@@ -8,11 +8,6 @@ import ./layout_file { LayoutFile }
 import ./plain_table { standard }
 import ./view
 
-pub const up = "\x1b[A"
-pub const down = "\x1b[B"
-pub const left = "\x1b[D"
-pub const right = "\x1b[C"
-
 pub data Screen { state: view.State, session: ui.Session = ui.Session.new((80, 24)) }
 
 // The standard layout starts with no file, as it does for a new designer.

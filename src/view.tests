@@ -4,7 +4,8 @@ import unicode
 import ./helpers { layout_of, team_sample }
 import ./plain_table { standard }
 import ./sample
-import ./test_screen { Screen, down, left, right, standard_screen }
+import ./test_keys { backspace, delete, down, end, escape, left, page_down, page_up, right, up }
+import ./test_screen { Screen, standard_screen }
 
 with Fs, Disk, FileInfo, FileControl = FakeDisk.new()
 
@@ -27,18 +28,18 @@ test "the cursor stays in view, and stops at the table's corner" {
   screen.session.resize(each((80, 24), (30, 16), (200, 80)))
   _ = screen.press(down.repeat(60) + right.repeat(9))
   expect screen.highlighted() == "tav"
-  _ = screen.press("\x1b[5~\x1b[D".repeat(9))
+  _ = screen.press("{page_up}{left}".repeat(9))
   expect screen.highlighted() == "x"
 }
 
 test "each movement key takes the cursor its own way" {
   (keys, cell) = each(
-    ("\x1b[A", "Tab in en:"),
+    (up, "Tab in en:"),
     (down, "W in en:"),
     (right, "Q in en+shift:"),
     (right.repeat(5) + left, "Q in he:"),
-    ("\x1b[5~", "4 in en:"),
-    ("\x1b[6~", "[ in en:"),
+    (page_up, "4 in en:"),
+    (page_down, "[ in en:"),
   )
   var screen = standard_screen()
   expect screen.press(keys).contains(cell)
@@ -46,14 +47,14 @@ test "each movement key takes the cursor its own way" {
 
 test "Delete and Backspace clear the cursor's cell" {
   var screen = standard_screen()
-  expect screen.press(right + each("\x1b[3~", "\x7f")).contains("\nQ q -- -- -- / Q")
+  expect screen.press(right + each(delete, backspace)).contains("\nQ q -- -- -- / Q")
 }
 
 test "a marked cell is underlined until Escape lets it go" {
   var screen = standard_screen()
   _ = screen.press("x{down}")
   expect screen.words_where(style => style.underline) == "1 Layout q"
-  _ = screen.press("\x1b")
+  _ = screen.press(escape)
   _ = screen.press("x")
   expect screen.words_where(style => style.underline) == "1 Layout w"
   expect screen.state.app.replay.layout == standard()
@@ -67,7 +68,7 @@ test "a character on a layer that can't be reached is impossible" {
 
 test "clearing a cell retypes the sample, and a lost message doesn't look like a saving" {
   var screen = standard_screen()
-  text = screen.press("\x7f")
+  text = screen.press(backspace)
   expect text.contains("Impossible: q") and text.contains("1 of 2") and not text.contains("(-")
   expect screen.press("u").contains("Effort 32")
 }
@@ -109,7 +110,7 @@ test "an unknown name is refused, and Escape leaves the cell alone" {
   expect screen.press("\rfinal").contains("final-kaf final-mem")
   expect screen.press("\r").contains("That isn't one character")
   expect screen.press("-n").contains("final-nun")
-  expect not screen.press("\x1b").contains("Assign")
+  expect not screen.press(escape).contains("Assign")
     and screen.state.app.replay.layout == standard()
 }
 
@@ -156,7 +157,7 @@ test "a table that was cut short says so until a save works" {
 
   Fs.free_bytes = 0
   expect screen.press("s").contains("Not saved")
-  expect screen.press("\x1b").contains(notice)
+  expect screen.press(escape).contains(notice)
 
   Fs.free_bytes = 1_000_000
   expect not screen.press("s").contains("in the file")
@@ -206,7 +207,7 @@ test "a layout that someone else has saved over counts as unsaved once a save is
   _ = screen.press("ps")
   io.save("layout.txt", "theirs")
   expect screen.press("s").contains("Someone else")
-  expect screen.press("\x1b").contains("unsaved edits")
+  expect screen.press(escape).contains("unsaved edits")
   expect screen.press("q").contains("Save your edits") and not screen.session.has_quit()
 
   _ = screen.press("s")
@@ -215,7 +216,7 @@ test "a layout that someone else has saved over counts as unsaved once a save is
 }
 
 test "quitting with unsaved edits asks first" {
-  (answer, quits, saves) = each(("s", true, true), ("d", true, false), ("\x1b", false, false))
+  (answer, quits, saves) = each(("s", true, true), ("d", true, false), (escape, false, false))
   var screen = standard_screen()
   expect screen.press("pq").contains("Save your edits") and not screen.session.has_quit()
   _ = screen.press(answer)
@@ -227,7 +228,7 @@ test "a save that fails is reported, keeps the old file, and doesn't quit" {
   _ = screen.press("s")
   Fs.free_bytes = 0
   expect screen.press("pqs").contains("layout.txt") and not screen.session.has_quit()
-  expect screen.press("\x1b").contains("unsaved edits")
+  expect screen.press(escape).contains("unsaved edits")
   expect Fs.files["layout.txt"] == plain_table.format(standard())
 }
 
@@ -239,7 +240,7 @@ test "a save that replaces the file and then fails leaves the layout unsaved, ev
   expect LayoutFile.open("layout.txt").layout.is_pinned(:q)
 
   Fs.syncs_before_failure = none
-  _ = screen.press("\x1b")
+  _ = screen.press(escape)
   expect screen.press("u").contains("unsaved edits")
   expect screen.press("q").contains("Save your edits")
 
@@ -277,7 +278,7 @@ test "counts have commas, and line numbers don't" {
     ("1", "in 1,500 of 2,700 messages"),
     ("4", "in 1,500 of 2,700 messages"),
     ("3", "\n— 1,200 1501 no available key"),
-    ("2\x1b[F", "\n2700 ✗ —"),
+    ("2{end}", "\n2700 ✗ —"),
   )
   messages = sample.split_messages("a\n".repeat(1500) + "—\n".repeat(1200))
   var screen = Screen(standard(), messages)
@@ -299,8 +300,8 @@ test "no keys at any size put a Hebrew character on the screen" (
     "4",
     "5",
     "\r",
-    "\x1b",
-    "\x7f",
+    escape,
+    backspace,
     "a",
     "l",
     "x",
