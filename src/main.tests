@@ -1,8 +1,8 @@
-// These tests run the real main on a fake terminal. Time is simulated, so waiting takes no time.
+// The command line, the files that it names, the exit codes, and putting the terminal back. These
+// tests run the real main on a fake terminal. Time is simulated, so waiting takes no time.
 import sockets { FakeSignals }
 import system { FakeDisk, FakeEnv, FakeLog, FakeStdin, FakeStdout }
 import unix { FakeTerminal }
-import ./helpers { with_q_pinned }
 import ./layout { layers }
 import ./test_keys { ctrl_c }
 
@@ -71,22 +71,6 @@ test "one argument is too few and four are too many, and no file is made" {
   Env.arguments = ["layout.txt"]
   if each(true, false) { Env.arguments += ["sample.txt", "known.txt", "more.txt"] }
   expect main() == 2 and Fs.files.keys() == ["sample.txt"]
-}
-
-test "edits that Ctrl-C would lose are printed as a table" {
-  run_as_written()
-  Stdin.after(1s, "p{ctrl_c}")
-  expect main() == 130 and Stdout.out.contains(plain_table.format(with_q_pinned()))
-}
-
-test "edits that a signal would lose are printed too, but saved ones aren't" {
-  run_as_written()
-  (keys, is_printed) = each(("p", true), ("ps", false))
-  Stdin.after(1s, keys)
-  Signals.after(3s, :term)
-  _ = main()
-  expect Stdout.out.contains("key     pin") == is_printed
-  expect Fs.files.has("layout.txt") != is_printed
 }
 
 test "a new layout starts as the known one, with its pins" {

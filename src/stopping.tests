@@ -1,5 +1,6 @@
-// What becomes of a saved layout when the designer stops, and its file has changed meanwhile.
+// What becomes of the layout when the designer stops, by q, Ctrl-C or a signal.
 import server/scenarios { HostProcess, main_host, read_file, remove_file, wait, write_file }
+import ./helpers { with_q_pinned }
 import ./layout { layers }
 import ./plain_table { format, standard }
 import ./test_keys { ctrl_c, delete, escape }
@@ -11,6 +12,47 @@ fn table_without_q() -> Text {
   var layout = standard()
   layout.assign(:q, layers[0], :empty)
   format(layout)
+}
+
+test "quitting with unsaved edits asks first" with scenarios {
+  (answer, quits, saves) = each(("s", true, true), ("d", true, false), (escape, false, false))
+  on_sample("hi\n", () => {
+    designer = start_designer()
+    press(designer, "pq", question)
+    expect designer.wait_for_exit(5s) is none
+    designer.type_text(answer)
+    expect (designer.wait_for_exit(5s) is not none) == quits
+    expect (read_file("layout.txt") is not none) == saves
+  })
+}
+
+test "saving on the way out still asks about someone else's change" with scenarios {
+  on_sample("hi\n", () => {
+    designer = start_designer()
+    write_file("layout.txt", "theirs")
+    press(designer, "pqs", "Someone else")
+    expect designer.wait_for_exit(5s) is none and read_file("layout.txt") == "theirs"
+  })
+}
+
+test "edits that Ctrl-C would lose are printed as a table" with scenarios {
+  on_sample("hi\n", () => {
+    designer = start_designer()
+    designer.type_text("p{ctrl_c}")
+    expect designer.wait_for_exit(5s) == 130 and printed(designer).contains(format(with_q_pinned()))
+  })
+}
+
+test "edits that a signal would lose are printed too, but saved ones aren't" with scenarios {
+  (keys, is_printed) = each(("p", true), ("ps", false))
+  on_sample("hi\n", () => {
+    designer = start_designer()
+    press(designer, keys, if is_printed { "unsaved edits" } else { "all saved" })
+    designer.signal(:term)
+    expect designer.wait_for_exit(5s) is not none
+    expect designer.terminal_output().contains("key     pin") == is_printed
+    expect (read_file("layout.txt") is none) == is_printed
+  })
 }
 
 test "q asks if someone else has saved over my layout" with scenarios {

@@ -4,78 +4,9 @@ import ./helpers { layout_of }
 import ./plain_table { standard }
 import ./sample
 import ./test_keys { backspace, down, end, escape, right }
-import ./test_screen { Screen, standard_screen }
+import ./test_screen { Screen }
 
 with Fs, Disk, FileInfo, FileControl = FakeDisk.new()
-
-test "s saves the table, which opens as it was" {
-  var screen = standard_screen()
-  expect screen.press("").contains("new layout")
-  expect screen.press("p\rshin\r").contains("unsaved edits")
-  expect screen.press("s").contains("all saved")
-  expect LayoutFile.open("layout.txt").layout == screen.state.app.replay.layout
-  expect screen.press("us").contains("all saved")
-}
-
-test "a table that was opened is saved over without a question" {
-  var screen = Screen(layout_of(["Q en a"]), [])
-  expect screen.press("\rb\rs").contains("all saved")
-  expect LayoutFile.open("layout.txt").layout == layout_of(["Q en b"])
-}
-
-test "saving on the way out still asks about someone else's change" {
-  var screen = standard_screen()
-  io.save("layout.txt", "theirs")
-  expect screen.press("pqs").contains("Someone else") and not screen.session.has_quit()
-  expect Fs.files["layout.txt"] == "theirs"
-}
-
-test "a layout that someone else has saved over counts as unsaved once a save is refused" {
-  var screen = standard_screen()
-  _ = screen.press("ps")
-  io.save("layout.txt", "theirs")
-  expect screen.press("s").contains("Someone else")
-  expect screen.press(escape).contains("unsaved edits")
-  expect screen.press("q").contains("Save your edits") and not screen.session.has_quit()
-
-  _ = screen.press("s")
-  expect screen.press("r").contains("all saved")
-  expect LayoutFile.open("layout.txt").layout.is_pinned(:q)
-}
-
-test "quitting with unsaved edits asks first" {
-  (answer, quits, saves) = each(("s", true, true), ("d", true, false), (escape, false, false))
-  var screen = standard_screen()
-  expect screen.press("pq").contains("Save your edits") and not screen.session.has_quit()
-  _ = screen.press(answer)
-  expect screen.session.has_quit() == quits and Fs.files.has("layout.txt") == saves
-}
-
-test "a save that fails is reported, keeps the old file, and doesn't quit" {
-  var screen = standard_screen()
-  _ = screen.press("s")
-  Fs.free_bytes = 0
-  expect screen.press("pqs").contains("layout.txt") and not screen.session.has_quit()
-  expect screen.press(escape).contains("unsaved edits")
-  expect Fs.files["layout.txt"] == plain_table.format(standard())
-}
-
-test "a save that replaces the file and then fails leaves the layout unsaved, even after an undo" {
-  var screen = standard_screen()
-  _ = screen.press("s")
-  Fs.syncs_before_failure = 1  // The new table is synced, but not its name.
-  expect screen.press("ps").contains("Not saved")
-  expect LayoutFile.open("layout.txt").layout.is_pinned(:q)
-
-  Fs.syncs_before_failure = none
-  _ = screen.press(escape)
-  expect screen.press("u").contains("unsaved edits")
-  expect screen.press("q").contains("Save your edits")
-
-  // The failed save isn't taken for someone else's change.
-  _ = screen.press("s")
-  expect screen.session.has_quit() and LayoutFile.open("layout.txt").layout == standard()
-}
 
 test "counts have commas, and line numbers don't" {
   (keys, expected) = each(

@@ -1,4 +1,5 @@
-// These tests run copies of the real main side by side, on a simulated machine.
+// Two copies of the real main save side by side, on a simulated machine. That has its own disk, so
+// this can't go in saving.tests, which provides one.
 import server/scenarios { becomes_true, read_file }
 import ./test_terminal { on_sample, press, shows, start_designer }
 
