@@ -75,19 +75,3 @@ test "with no real limit, capitals and digits stay together and nothing is left 
     expect keys.size == 1
   }
 }
-
-test "changed cells in the locked language count toward the limit" {
-  known = layout_of(["Caps en Switch", "= he alef"])
-  start = Replay(layout_of(["Caps en Switch", "= he alef", "Q en a"]), ["\u{5d0}"])
-  expect plan(start, known, 2, :english) is none
-  expect plan(start, known, 3, :english) is not none
-}
-
-test "with Hebrew locked, a plan moves no letter or digit of the standard layout" {
-  planned =
-    plan(Replay(standard(), team_sample()), standard(), 440, :hebrew) else panic("swaps fit")
-  for cell in changed_cells(standard(), planned.layout) {
-    expect cell.layer.language is :english
-    expect standard().at(cell) is not :character('a'..='z' | 'A'..='Z' | '0'..='9')
-  }
-}

@@ -5,6 +5,7 @@ import ./helpers { pin_all_but }
 import ./layout { Action, Cell, Language, Layer, Layout, Level, Swap, layers }
 import ./model
 import ./replay { Replay }
+import ./swaps { Suggestion }
 
 fn has_twin(layout: Layout, key: Key, level: Level) -> Bool {
   actions = Language.all.map(language => layout.action(key, Layer { language, level }))
@@ -133,6 +134,24 @@ pub fn allowed_savings(replay: Replay, locked: Language?) -> List<(Swap, Int)> {
   savings(replay).filter(((swap, _)) => {
     swap.language != locked and is_left_alone(replay.layout, swapped(replay.layout, swap), locked)
   })
+}
+
+// Takes the best swap that's left, up to ten times, and rules out those that share a key with it.
+pub fn suggestions(replay: Replay, locked: Language?) -> List<Suggestion> {
+  var left = allowed_savings(replay, locked).map(((swap, saving)) => Suggestion { swap, saving })
+  var chosen = List<Suggestion>()
+  while chosen.size < 10 and left.find_min_by(next => -next.saving) is some(at) {
+    best = left.remove(at)
+    if not keeps_reach(replay, best.swap) { continue }
+    chosen.push(best)
+    for key in [best.swap.first, best.swap.second] {
+      left.retain(next => {
+        next.swap.language != best.swap.language or not [next.swap.first, next.swap.second].has(key)
+      })
+    }
+  }
+
+  chosen
 }
 
 // Many of its cells are shared, and some of its modifiers are free to move.

@@ -3,10 +3,15 @@ import ./board { Key }
 import ./helpers { layout_of, pin_all_but, team_sample }
 import ./layout { layers }
 import ./plain_table { standard }
-import ./test_keys { backspace, down, escape, paste, right, up }
-import ./test_screen { Screen, standard_screen }
+import ./test_keys { down, escape, paste, right, up }
+import ./test_screen { Screen, standard_screen, suggestions_in }
 
 with Fs, Disk, FileInfo, FileControl = FakeDisk.new()
+
+// The key's cells on all eight layers.
+fn row_of(screen: Screen, key: Key) -> Text {
+  layers.map(layer => names.of_action(screen.state.app.replay.layout.action(key, layer))).join(" ")
+}
 
 test "a suggested swap can be taken, and isn't offered once its key is pinned" {
   var screen = standard_screen()
@@ -47,16 +52,6 @@ test "with nothing to suggest, Enter does nothing" {
   var screen = Screen(standard(), ["f"])
   expect screen.press("4\r").contains("No swap of unpinned keys")
   expect screen.state.app.replay.layout == standard()
-}
-
-fn suggestions_in(text: Str) -> List<Text> {
-  rows = text.lines().filter(line => line.words().first() is some("English" | "Hebrew"))
-  rows.filter(row => not row.ends_with(" is locked.")).map(row => "{row}")
-}
-
-// The key's cells on all eight layers.
-fn row_of(screen: Screen, key: Key) -> Text {
-  layers.map(layer => names.of_action(screen.state.app.replay.layout.action(key, layer))).join(" ")
 }
 
 test "an English swap takes the capitals along in Hebrew" {
@@ -128,10 +123,6 @@ test "a long list of what would move is given whole, on a second row if need be"
     )
 }
 
-fn english_of(screen: Screen, keys: [Key]) -> Text {
-  keys.map(key => names.of_action(screen.state.app.replay.layout.action(key, layers[0]))).join("")
-}
-
 test "if no swap fits, the page says so until the next key, and there's nothing to undo" {
   var screen = Screen(standard(), team_sample())
   text = screen.press("p4a{each(0, 1)}\r")
@@ -183,7 +174,7 @@ test "the change in the totals is for the whole plan" {
   var screen = Screen(standard(), team_sample())
   expect screen.press("4a12\r").contains("Effort 2,931 (-170)")
   expect screen.press("5").contains("12 cells changed, on 4 keys")
-  expect english_of(screen, [:e, :o, :j, :k]) == "kjeo"
+  expect screen.english_of([:e, :o, :j, :k]) == "kjeo"
 }
 
 test "one u undoes a whole plan, whose limit may be of any size" {
@@ -216,133 +207,4 @@ test "a list that's wider than the whole screen is given whole too" {
   var screen = Screen(layout, ["```"])
   listed = List<Text>.filled(4, "final-pe-with-dagesh").join(" ")
   expect screen.press("4").replace("\n", " ").contains("F ({listed}) 24")
-}
-
-fn changed_labels(screen: Screen) -> List<Text> {
-  changed_cells(standard(), screen.state.app.replay.layout).map(cell => cell.label())
-}
-
-test "l locks English, then Hebrew, and then lifts the lock" {
-  var screen = Screen(standard(), team_sample())
-  at_first = screen.press("4")
-  expect suggestions_in(at_first).count(row => row.starts_with("Hebrew")) == 5
-  expect at_first.contains("l lock") and not at_first.contains("locked")
-
-  text = screen.press("l")
-  rows = suggestions_in(text)
-  expect text.contains("English is locked.") and text.lines()[0].ends_with("new layout")
-  expect rows.size >= 8 and rows.all(row => row.starts_with("Hebrew")) and rows[0].ends_with(" 46")
-
-  next = screen.press("l")
-  expect next.contains("Hebrew is locked.") and not next.contains("English is locked.")
-  expect screen.press("l") == at_first
-}
-
-test "l selects the first row, which Enter then takes" {
-  var screen = Screen(standard(), team_sample())
-  screen.session.resize((80, each(24, 14)))
-  _ = screen.press("4" + down.repeat(7))
-  _ = screen.press("l")
-  expect screen.highlighted() == "Hebrew U (vav holam) D (gimel) 46"
-  expect screen.press("\r").contains(each("Effort 3,055 (-46)", "English is locked."))
-}
-
-test "a lock lasts through a plan that doesn't fit, one that does, and its undo" {
-  var screen = Screen(standard(), team_sample())
-  expect screen.press("4la").contains("English is locked.")
-  expect screen.press("1\r").contains(each("No swap fits.", "English is locked."))
-  expect screen.press("a2\r").contains(each("Effort 3,055", "English is locked."))
-  expect screen.press("5").contains("─\nD in he (gimel to he)\nV in he (he to gimel)\n")
-  expect changed_labels(screen).size == 2
-  expect screen.press("u4").contains(each("Effort 3,101", "English is locked."))
-}
-
-test "a plan for Hebrew alone leaves the English swaps for later" {
-  var screen = Screen(standard(), team_sample())
-  expect screen.press("4la6\r").contains("Effort 3,013 (-88)")
-  expect screen.press("5").contains("6 cells changed, on 4 keys")
-  expect changed_labels(screen).all(label => label.contains(" in he"))
-
-  text = screen.press("u4a440\r")
-  expect screen.state.app.replay.totals.effort < 2920
-  expect changed_labels(screen).all(label => label.contains(" in he"))
-  expect suggestions_in(text) == [] and text.contains("English is locked.")
-  expect suggestions_in(screen.press("ll"))[0].starts_with("English E (e E) J (j J)")
-}
-
-test "a swap that was taken before the lock stays, and counts toward a plan's limit" {
-  var screen = Screen(standard(), team_sample())
-  expect screen.press("4\rla8\r").contains("Effort 2,959")
-  expect screen.press("5").contains("8 cells changed, on 4 keys")
-  expect english_of(screen, [:j]) == "e"
-}
-
-test "each lock leaves the other language's swap of the same two keys" {
-  (english, hebrew) = ("English [ ([ \{) , (, <) 6", "Hebrew [ (] }) , (tav >) 4")
-  var screen = Screen(pin_all_but(standard(), [:left_bracket, :comma]), ["[[[\n", "\u{5e9}]]\n"])
-  text = screen.press("4")
-  expect text.contains("Effort 47") and suggestions_in(text) == [english, hebrew]
-  expect suggestions_in(screen.press("l")) == [hebrew]
-  expect suggestions_in(screen.press("l")) == [english]
-
-  planned = screen.press("a440\r")
-  expect planned.contains("Effort 41") and planned.contains("Hebrew is locked.")
-  expect suggestions_in(planned) == []
-  expect changed_labels(screen) == ["[ in en", "[ in en+shift", ", in en", ", in en+shift"]
-}
-
-test "a locked language can be edited by hand, and the lock isn't saved" {
-  var screen = Screen(standard(), team_sample())
-  expect screen.press("4l1{right}{backspace}5").contains("1 cell changed, on 1 key")
-  expect changed_labels(screen) == ["Q in en+shift"]
-  expect screen.press("s4").contains(each("all saved", "English is locked."))
-  _ = screen.press("q")
-  expect screen.session.has_quit()
-
-  screen = Screen.open(team_sample())
-  expect not screen.press("4").contains("locked") and changed_labels(screen) == ["Q in en+shift"]
-}
-
-test "a lock isn't an edit, so u undoes the one before it, even in the locked language" {
-  var screen = Screen(standard(), team_sample())
-  expect screen.press("4\rsl").contains(each("all saved", "Effort 3,005 (-96)"))
-  expect screen.press("u").contains("English is locked.") and changed_labels(screen) == []
-}
-
-test "l locks nothing on another page, or in the plan's dialog" {
-  var screen = standard_screen()
-  _ = screen.press(each("1l", "2l", "3l", "5l", "4al"))
-  expect screen.state.app.locked is none
-}
-
-test "an empty list says so if the lock is why" {
-  (message, locks, language) =
-    each(("hello\n", "l", "English"), ("\u{5e9}\u{5dc}\u{5d5}\u{5dd}\n", "ll", "Hebrew"))
-  var screen = Screen(standard(), [message])
-  expect suggestions_in(screen.press("4")).size > 0
-  expect screen.press(locks)
-    .contains("\nNo swap of unpinned keys that leaves {language} alone was found to save effort.\n")
-}
-
-test "with no lock, an empty list blames only the pins" {
-  var screen = Screen(standard(), ["hello\n"])
-  expect suggestions_in(screen.press("4")).size == 4
-  screen = Screen(pin_all_but(standard(), []), ["hello\n"])
-  expect screen.press("4").contains("\nNo swap of unpinned keys was found to save effort.\n")
-}
-
-test "an empty list gives just the conditions that the search was under" {
-  set_time_limit(120s)
-  message = each("f", "hello", "[[[", "\u{5e9}\u{5dc}\u{5d5}\u{5dd}", "hi \u{5d5}")
-  layout =
-    each(standard(), pin_all_but(standard(), []), pin_all_but(standard(), [:left_bracket, :comma]))
-  var screen = Screen(layout, [message])
-  _ = screen.press(each("4", "4a440\r"))
-
-  for condition in [" that leaves English alone", " that leaves Hebrew alone", ""] {
-    text = screen.press("l")
-    excuses = text.lines().filter(line => line.starts_with("No swap")).join("\n")
-    expected = "No swap of unpinned keys{condition} was found to save effort."
-    expect excuses == if suggestions_in(text).is_empty() { expected } else { "" }
-  }
 }

@@ -2,9 +2,11 @@
 import io
 import extra/term_ui as ui
 import extra/tui
+import ./board { Key }
 import ./helpers { single_spaced }
-import ./layout { Layout }
+import ./layout { Layout, layers }
 import ./layout_file { LayoutFile }
+import ./names
 import ./plain_table { standard }
 import ./view
 
@@ -40,4 +42,15 @@ pub fn Screen.highlighted(edit self) -> Text { single_spaced(ui.highlighted_text
 pub fn Screen.words_where(edit self, matches: fn(tui.Style) -> Bool) -> Text {
   runs = @frame().runs().flat_map(row => row.filter(run => matches(run.style)))
   single_spaced(runs.map(run => run.text).join(" "))
+}
+
+// The rows of the Swaps page's list.
+pub fn suggestions_in(text: Str) -> List<Text> {
+  rows = text.lines().filter(line => line.words().first() is some("English" | "Hebrew"))
+  rows.filter(row => not row.ends_with(" is locked.")).map(row => "{row}")
+}
+
+// What these keys type in English, with nothing held.
+pub fn Screen.english_of(self, keys: [Key]) -> Text {
+  keys.map(key => names.of_action(@state.app.replay.layout.action(key, layers[0]))).join("")
 }
