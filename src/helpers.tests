@@ -6,6 +6,7 @@ import ./plain_table { standard }
 import ./sample
 
 pub const team_text: Str = embed "../example/team.txt"
+pub const small_text = "quick \u{5d0}\u{5d5}\ntop —\n"
 
 pub fn team_sample() -> List<Text> { sample.split_messages(team_text) }
 

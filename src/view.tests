@@ -1,3 +1,4 @@
+// What holds on every page: how numbers are written, and that Hebrew appears by name.
 import system { FakeDisk }
 import unicode
 import ./helpers { layout_of }
