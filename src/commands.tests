@@ -3,11 +3,10 @@ import system { FakeDisk }
 import ./board { Key }
 import ./helpers { layout_of, team_sample }
 import ./layout { Layer }
-import ./layout_file { LayoutFile }
 import ./names
 import ./plain_table { standard }
 import ./test_keys { down, escape }
-import ./test_screen { Screen, standard_screen }
+import ./test_screen { Screen, saved_layout, standard_screen }
 
 with Fs, Disk, FileInfo, FileControl = FakeDisk.new()
 
@@ -31,7 +30,7 @@ test "the letter commands work with the computer's keyboard in Hebrew" {
   expect screen.press(shin).contains("Make a plan")
   expect screen.press("{escape}1{pe}/").contains("Save your edits before you quit?")
   _ = screen.press(gimel)
-  expect screen.session.has_quit() and not LayoutFile.open("layout.txt").layout.is_pinned(:q)
+  expect screen.session.has_quit() and not saved_layout().is_pinned(:q)
 }
 
 test "resh replaces someone else's change" {
@@ -39,7 +38,7 @@ test "resh replaces someone else's change" {
   io.save("layout.txt", "theirs")
   expect screen.press("p{dalet}").contains("Someone else")
   expect screen.press(resh).contains("all saved")
-  expect LayoutFile.open("layout.txt").layout.is_pinned(:q)
+  expect saved_layout().is_pinned(:q)
 }
 
 // What a letter's key types in Hebrew, by the standard table.

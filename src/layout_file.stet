@@ -5,16 +5,19 @@ import ./board { Key }
 import ./layout { Layout }
 import ./plain_table
 
+// What the file held when opening or saving it last worked. Only bytes that we saved are worth
+// looking for again, since losing those loses the designer's work.
+type Contents = missing | opened(List<u8>) | saved(List<u8>)
+
+// The file may hold anything: a save failed or was refused, or a look found a change. A save may
+// fail after it has replaced the file, so each of the `failed_tables` is one that it may hold.
+data Doubt { failed_tables: List<List<u8>> = [] }
+
+// We believe that the file has `contents` unless there's a `doubt`, which lasts until a save works.
 pub type LayoutFile {
   path: Path,
-  // What the file held when it was last read or written, or none if it didn't exist.
-  last_seen: List<u8>?,
-  // The tables of the saves that have failed since. One may have failed after it replaced the file.
-  unconfirmed: List<List<u8>> = [],
-  // Whether a save has worked in this run.
-  was_saved: Bool = false,
-  // After a save that failed or was refused, or a look that found a change, it may hold anything.
-  is_in_doubt: Bool = false,
+  contents: Contents,
+  doubt: Doubt? = none,
   // The layout that was last opened or saved.
   pub readonly layout: Layout,
   // The keys that the table left out when it was opened. A save that works writes them all.
@@ -27,25 +30,23 @@ pub type ChangedElsewhere {}
 const max_wait = 2s
 
 // A file that doesn't exist yet gives the known layout.
-pub fn LayoutFile.open(path: Path, known: Layout = plain_table.standard()) -> LayoutFile {
+pub fn LayoutFile.open(path: Path, known: Layout) -> LayoutFile {
   text = io.read_text(path) catch io.Error { reason: :missing, .. } {
-    return LayoutFile { path, last_seen: none, layout: known }
+    return LayoutFile { path, contents: :missing, layout: known }
   }
 
   plain_table.Parsed { layout, absent_keys } = plain_table.parse(text)
-  LayoutFile { path, last_seen: copy text.bytes, layout, absent_keys }
+  LayoutFile { path, contents: :opened(copy text.bytes), layout, absent_keys }
 }
 
-pub fn LayoutFile.exists(self) -> Bool { @last_seen is not none }
+pub fn LayoutFile.exists(self) -> Bool { @contents is not :missing }
 
 // Whether the file had this layout when it was last looked at. It may have been changed since.
-pub fn LayoutFile.holds(self, layout: Layout) -> Bool { layout == @layout and not @is_in_doubt }
+pub fn LayoutFile.holds(self, layout: Layout) -> Bool { layout == @layout and @doubt is none }
 
 pub fn LayoutFile.save(edit self, layout: Layout, replaces_others_work: Bool = false) {
   claim if succeeds { @holds(layout) } else { @layout == old @layout }
-  claim if succeeds {
-    @was_saved and @last_seen == plain_table.format(layout).into_bytes()
-  }
+  claim if succeeds { @contents == :saved(plain_table.format(layout).into_bytes()) }
 
   claim if succeeds { @absent_keys.is_empty() } else { @absent_keys == old @absent_keys }
 
@@ -54,21 +55,19 @@ pub fn LayoutFile.save(edit self, layout: Layout, replaces_others_work: Bool = f
     every other: Layout { not @holds(other) }
   }
 
-  @is_in_doubt = true
+  @start_doubting()
   table = plain_table.format(layout).into_bytes()
   io.update(@path, wait: max_wait, held => {
-    is_others_work = held is some(bytes) and bytes != table and not @is_known(bytes)
+    is_others_work = held is some(bytes) and bytes != table and not @has_read_or_written(bytes)
     if is_others_work and not replaces_others_work { fail ChangedElsewhere {} }
     table
   }) catch io.Error(error) {
-    @unconfirmed.push_unique(table)
+    if edit @doubt is some(doubt) { doubt.failed_tables.push_unique(table) }
     fail error
   }
 
-  @last_seen = table
-  @was_saved = true
-  @unconfirmed.clear()
-  @is_in_doubt = false
+  @contents = :saved(table)
+  @doubt = none
   @layout = layout
   @absent_keys.clear()
 }
@@ -76,24 +75,28 @@ pub fn LayoutFile.save(edit self, layout: Layout, replaces_others_work: Bool = f
 // If the file isn't exactly as it was last saved, it holds no layout until a save works.
 pub fn LayoutFile.look_again(edit self) {
   claim never uses files except [files.read]
-  claim @layout == old @layout and @last_seen == old @last_seen and @was_saved == old @was_saved
-  claim if old @is_in_doubt { @is_in_doubt }
-  claim if old @was_saved and @holds(@layout) {
-    any io.read(path, _) returned bytes { path == old @path and old @last_seen == bytes }
+  claim @layout == old @layout and @contents == old @contents
+  claim if old @doubt is not none { @doubt == old @doubt }
+  claim if old @contents is :saved(table) and @holds(@layout) {
+    any io.read(path, _) returned bytes { path == old @path and table == bytes }
   }
 
-  if @was_saved and not @is_as_last_seen() { @is_in_doubt = true }
+  if @contents is :saved(table) and not reads_back(@path, table) { @start_doubting() }
 }
 
-fn LayoutFile.is_as_last_seen(self) -> Bool {
-  seen = @last_seen else return false
-  found = tasks.limit_waits(max_wait, () => io.read(@path, max_bytes: seen.size)) catch _ {
+fn LayoutFile.start_doubting(edit self) {
+  if @doubt is none { @doubt = Doubt {} }
+}
+
+fn reads_back(path: Path, table: [u8]) -> Bool {
+  found = tasks.limit_waits(max_wait, () => io.read(path, max_bytes: table.size)) catch _ {
     return false
   }
 
-  found == seen
+  found == table
 }
 
-fn LayoutFile.is_known(self, bytes: [u8]) -> Bool {
-  (@last_seen is some(seen) and bytes == seen) or @unconfirmed.any(table => bytes == table)
+fn LayoutFile.has_read_or_written(self, bytes: [u8]) -> Bool {
+  if @contents is :opened(table) | :saved(table) and bytes == table { return true }
+  @doubt is some(doubt) and doubt.failed_tables.any(table => bytes == table)
 }

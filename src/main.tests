@@ -5,6 +5,7 @@ import system { FakeDisk, FakeEnv, FakeLog, FakeStdin, FakeStdout }
 import unix { FakeTerminal }
 import ./layout { layers }
 import ./test_keys { ctrl_c }
+import ./test_screen { saved_layout }
 
 fn disk_with_sample() -> FakeDisk {
   var disk = FakeDisk.new()
@@ -82,7 +83,7 @@ test "a new layout starts as the known one, with its pins" {
   io.save("known.txt", plain_table.format(known))
   Env.arguments.push("known.txt")
   Stdin.after(1s, "sq")
-  expect main() == 0 and LayoutFile.open("layout.txt").layout == known
+  expect main() == 0 and saved_layout() == known
 }
 
 test "a known layout that's missing, has a mistake or leaves a key out is refused by name" {

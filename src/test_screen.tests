@@ -22,6 +22,9 @@ pub fn Screen.open(messages: [Text], known: Layout = standard()) -> Screen {
   Screen { state: view.State(LayoutFile.open("layout.txt", known), known, messages) }
 }
 
+// What the file holds, or the standard layout if there's no file.
+pub fn saved_layout() -> Layout { LayoutFile.open("layout.txt", standard()).layout }
+
 pub fn standard_screen() -> Screen { Screen(standard(), ["qq \u{5d0}\n", "f"]) }
 
 pub fn Screen.frame(edit self) -> tui.Frame {

@@ -76,7 +76,8 @@ test "every page gives Hebrew by name" {
 }
 
 test "a failed save gives a Hebrew file name by its letters' names" {
-  var screen = Screen { state: State(LayoutFile.open("\u{5d0}\u{5d1}.txt"), standard(), []) }
+  file = LayoutFile.open("\u{5d0}\u{5d1}.txt", standard())
+  var screen = Screen { state: State(file, standard(), []) }
   Fs.free_bytes = 0
   text = screen.press("s")
   expect text.contains("⟨alef bet⟩") and not has_hebrew(text)
