@@ -88,7 +88,8 @@ fn load(options: Options) -> Inputs {
 
 fn print_unsaved_edits(edit last_state: view.State?) {
   edit state = last_state else return
-  if not state.would_lose_work() { return }
+  state.look_at_file_again()
+  if not state.has_unsaved_edits() { return }
   Console.print(plain_table.format(state.app.replay.layout))
   Log.line("keyboard: the layout wasn't saved, so it's printed above")
 }

@@ -42,13 +42,10 @@ pub fn State.new(take file: LayoutFile, known: Layout, messages: [Text]) -> Stat
   State { app: App(file.layout, known, messages), file }
 }
 
-fn State.has_unsaved_edits(self) -> Bool { not @file.holds(@app.replay.layout) }
+pub fn State.has_unsaved_edits(self) -> Bool { not @file.holds(@app.replay.layout) }
 
-// Stopping has to ask this, since the file may have been changed after the last save.
-pub fn State.would_lose_work(edit self) -> Bool {
-  @file.look_again()
-  @has_unsaved_edits()
-}
+// Each way of stopping does this first, since the file may have been changed after the last save.
+pub fn State.look_at_file_again(edit self) { @file.look_again() }
 
 fn State.save(edit self, replaces_others_work: Bool = false) {
   @alert = none
@@ -93,7 +90,8 @@ pub fn show(edit state: State) {
   if commands.is_pressed(:undo) { state.app.undo() }
   if commands.is_pressed(:save) { state.save() }
   if commands.is_pressed(:quit) {
-    if state.would_lose_work() { state.alert = :unsaved_at_quit } else { ui.quit() }
+    state.look_at_file_again()
+    if state.has_unsaved_edits() { state.alert = :unsaved_at_quit } else { ui.quit() }
   }
 
   ui.key_help()
