@@ -1,5 +1,5 @@
 // Suggests swaps of two keys that would make the sample easier to type.
-part swaps_proof, swaps_saving
+part swaps_promises, swaps_proof, swaps_effort_proof
 
 import ./board { Key, Stroke }
 import ./following { moved_stroke }
@@ -8,7 +8,7 @@ import ./layout {
 }
 import ./repertoire { Repertoire }
 import ./replay { Figure, Message, Replay, effort_is_total, sequences_of, texts_of }
-import ./same_messages {
+import ./same_messages_proof {
   has_match, is_matched, reached_cell_is_a_match, same_messages_are_possible,
 }
 import ./search { effort_of }
@@ -22,25 +22,6 @@ const max_suggestions = 10
 // `saving` supposes that the typist just follows the keys to their new places. Retyping the sample
 // can only find something cheaper than that.
 pub data Suggestion { swap: Swap, saving: Int }
-
-pub spec fn avoids_pins(layout: Layout, swap: Swap) -> Bool {
-  not layout.is_pinned(swap.first) and not layout.is_pinned(swap.second)
-}
-
-// The same keys are pinned, and each of them does what it did on every layer.
-pub spec fn keeps_pinned_keys(before: Layout, after: Layout) -> Bool {
-  every key: Key, layer: Layer {
-    after.is_pinned(key) == before.is_pinned(key)
-      and (not before.is_pinned(key) or after.action(key, layer) == before.action(key, layer))
-  }
-}
-
-// Every cell of the locked language, if there is one, holds what it did.
-pub spec fn keeps_locked_cells(before: Layout, after: Layout, locked: Language?) -> Bool {
-  every key: Key, layer: Layer {
-    if layer.language == locked { after.action(key, layer) == before.action(key, layer) }
-  }
-}
 
 // The best comes first. No two of one language share a key.
 pub fn suggest(replay: Replay, locked: Language?) -> List<Suggestion> {
@@ -58,20 +39,6 @@ pub fn suggest(replay: Replay, locked: Language?) -> List<Suggestion> {
   }
 
   chosen
-}
-
-// Whichever suggestion is taken, a pinned key stays pinned, and does what it did on every layer.
-pub proof fn pinned_keys_stay(
-  replay: Replay,
-  locked: Language?,
-  suggestion: Suggestion,
-  key: Key,
-  layer: Layer,
-) {
-  claim if suggest(replay, locked).has(suggestion) and replay.layout.is_pinned(key) {
-    swapped = replay.layout.swapped(suggestion.swap)
-    swapped.is_pinned(key) and swapped.action(key, layer) == replay.layout.action(key, layer)
-  }
 }
 
 // The best comes first. `keeps_reach` is slow, so that's left for those that would be chosen.

@@ -1,19 +1,5 @@
-// What has to hold after a swap, and why it does.
+// Why a swap is harmless: it keeps the pinned keys, the shared cells and the possible messages.
 part of swaps
-
-spec fn shares(layout: Layout, key: Key, level: Level, action: Action) -> Bool {
-  action != :empty
-    and every language: Language { layout.action(key, Layer { language, level }) == action }
-}
-
-// Whatever was shared is still shared on that level, though perhaps by another key.
-pub spec fn keeps_shared_cells(before: Layout, after: Layout) -> Bool {
-  every key: Key, level: Level, action: Action {
-    if shares(before, key, level, action) {
-      any other: Key { shares(after, other, level, action) }
-    }
-  }
-}
 
 proof fn swap_keeps_cells(layout: Layout, swap: Swap) {
   claim keeps_shared_cells(layout, layout.swapped(swap))
@@ -34,28 +20,6 @@ proof fn swap_keeps_cells(layout: Layout, swap: Swap) {
       action,
     )
   }
-}
-
-// Whatever is in the table is available where it goes just if it was where it came from.
-pub spec fn keeps_availability(layout: Layout, swap: Swap) -> Bool {
-  every cell: Cell {
-    if layout.at(cell) != :empty {
-      can_reach(layout, cell) == can_reach(layout.swapped(swap), moved_cell(layout, swap, cell))
-    }
-  }
-}
-
-pub spec fn keeps_possible_messages(before: Replay, after: Replay) -> Bool {
-  after.texts() == before.texts() and every index in 0..before.messages.size {
-    (after.messages[index].outcome is :typed(_)) == (before.messages[index].outcome is :typed(_))
-  }
-}
-
-// What the designer is promised when they take a swap.
-pub spec fn is_harmless(before: Replay, after: Replay) -> Bool {
-  keeps_pinned_keys(before.layout, after.layout)
-    and keeps_shared_cells(before.layout, after.layout)
-    and keeps_possible_messages(before, after)
 }
 
 proof fn swapped_layout_matches(layout: Layout, swap: Swap) {
@@ -91,27 +55,4 @@ pub proof fn swap_is_harmless(before: Replay, swap: Swap, after: Replay) {
   (on_before, on_after) = (sequences_of(before.messages), sequences_of(after.messages))
   texts = texts_of(before.messages)
   same_messages_are_possible(before.layout, after.layout, on_before, on_after, texts, texts.size)
-}
-
-// `after` is the sample as it's retyped once the suggestion is taken.
-pub proof fn suggestions_keep_their_word(
-  before: Replay,
-  locked: Language?,
-  suggestion: Suggestion,
-  after: Replay,
-) {
-  require after.layout == before.layout.swapped(suggestion.swap) and after.texts() == before.texts()
-  claim if suggest(before, locked).has(suggestion) { is_harmless(before, after) }
-  claim if suggest(before, locked).has(suggestion) {
-    suggestion.swap.language != locked and keeps_locked_cells(before.layout, after.layout, locked)
-  }
-
-  claim if suggest(before, locked).has(suggestion) {
-    before.totals.effort - after.totals.effort >= suggestion.saving > 0
-  }
-
-  if suggest(before, locked).has(suggestion) {
-    swap_is_harmless(before, suggestion.swap, after)
-    swap_saves_what_it_says(before, suggestion, after)
-  }
 }
