@@ -53,10 +53,8 @@ pub type Replay {
   claim every cell: Cell { @reachable.has(cell) == can_reach(@layout, cell) }
   claim every message in @messages { message.blames_fairly(@layout) }
   claim every missing in @missing { missing.is_true_of(@layout) }
-  claim every figure: Figure {
-    if figure.is_total() {
-      @totals.figure(figure) == figure.of_messages(@layout, @messages)
-    }
+  claim every total: Total {
+    @totals.get(total) == Figure.total(total).of_messages(@layout, @messages)
   }
   claim every figure: Figure {
     figure.of_usage(@layout, @usage.entry_list()) == figure.of_messages(@layout, @messages)
@@ -198,20 +196,16 @@ fn count_stroke(edit usage: Usage, language: Language, stroke: Stroke) {
 }
 
 fn add_up(layout: Layout, usage: Usage) -> Totals {
-  claim every figure: Figure {
-    if figure.is_total() {
-      result.figure(figure) == figure.of_usage(layout, usage.entry_list())
-    }
+  claim every total: Total {
+    result.get(total) == Figure.total(total).of_usage(layout, usage.entry_list())
   }
 
   var totals = Totals {}
   entries = usage.entry_list()
   for index, entry in entries {
     // Each total is its figure for the strokes that have been added so far.
-    invariant every figure: Figure {
-      if figure.is_total() {
-        totals.figure(figure) == figure.of_usage(layout, entries[..index])
-      }
+    invariant every total: Total {
+      totals.get(total) == Figure.total(total).of_usage(layout, entries[..index])
     }
 
     (language, stroke) = entry.key
@@ -222,11 +216,8 @@ fn add_up(layout: Layout, usage: Usage) -> Totals {
 }
 
 fn Totals.add(edit self, layout: Layout, language: Language, stroke: Stroke, count: Int) {
-  claim every figure: Figure {
-    if figure.is_total() {
-      @figure(figure)
-        == (old self).figure(figure) + count * figure.of_stroke(layout, language, stroke)
-    }
+  claim every total: Total {
+    @get(total) == (old self).get(total) + count * total.of_stroke(layout, language, stroke)
   }
 
   @effort += count * stroke.effort()
