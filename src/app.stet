@@ -70,8 +70,8 @@ pub fn App.mark_or_exchange(edit self) {
   }
 
   var layout = copy @replay.layout
-  layout.assign(@cursor.key, @cursor.layer, @replay.layout.action(other.key, other.layer))
-  layout.assign(other.key, other.layer, @replay.layout.action(@cursor.key, @cursor.layer))
+  layout.assign(@cursor.key, @cursor.layer, @replay.layout.at(other))
+  layout.assign(other.key, other.layer, @replay.layout.at(@cursor))
   @change_to(layout)
 }
 

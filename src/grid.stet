@@ -45,7 +45,7 @@ fn draw_layer(edit frame: Frame, app: App, layer: Layer, keys: [Key], left: Int,
   frame.put(left, 1, layer.level.name, styles.heading)
   for row, key in keys {
     cell = Cell { key, layer }
-    name = names.of_action(app.replay.layout.action(key, layer))
+    name = names.of_action(app.replay.layout.at(cell))
     style = Style {
       ..style_of(app.replay, cell),
       reverse: cell == app.cursor,
@@ -87,11 +87,10 @@ fn first_visible_column(widths: [Int], cursor: Int, room: Int) -> Int {
 
 fn style_of(replay: Replay, cell: Cell) -> Style {
   // Just the cells that have something in them, and that no keys lead to, are struck out in red.
-  claim result.strike
-    == (replay.layout.action(cell.key, cell.layer) != :empty and not can_reach(replay.layout, cell))
+  claim result.strike == (replay.layout.at(cell) != :empty and not can_reach(replay.layout, cell))
   claim (result.color is :red) == result.strike
 
-  match replay.layout.action(cell.key, cell.layer) {
+  match replay.layout.at(cell) {
     :empty => styles.muted
     _ if not replay.reachable.has(cell) => Style { ..styles.bad, strike: true }
     :character(_) => styles.plain

@@ -50,7 +50,7 @@ fn show_absent(keys: [Key]) {
 
 fn describe_cursor(app: App) {
   cell = app.cursor
-  content = "{cell.label()}: {names.of_action(app.replay.layout.action(cell.key, cell.layer))}"
+  content = "{cell.label()}: {names.of_action(app.replay.layout.at(cell))}"
   if app.marked is some(marked) {
     ui.label("x exchanges this cell with {marked.label()}. Esc cancels.", style: styles.notice)
   } else if app.replay.reachable.has(cell) {

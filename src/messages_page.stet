@@ -38,7 +38,7 @@ pub fn show(replay: Replay, edit position: Position) {
 
 fn show_preview(line_number: Int, message: Message) {
   text = names.spell(message.text.trim_suffix("\n").first_bytes(preview_bytes))
-  (mark, style) = if message.outcome is :typed(_) { (" ", styles.plain) } else { ("✗", styles.bad) }
+  (mark, style) = if message.is_possible() { (" ", styles.plain) } else { ("✗", styles.bad) }
   ui.label("{line_number}".pad_start(3) + " {mark} {text}", style: style)
 }
 

@@ -3,7 +3,7 @@ part replay_figures
 
 import ./board { Finger, Key, Stroke }
 import ./following { moved_stroke }
-import ./layout { Cell, Language, Layout, Swap, layers }
+import ./layout { Cell, Language, Layout, Swap, all_cells }
 import ./repertoire { Repertoire }
 import ./search { effort_of }
 import ./sequences { are_complete, are_exact, are_unbeaten, cheapest_sequences, total_effort }
@@ -78,7 +78,7 @@ spec fn Message.blames_fairly(self, layout: Layout) -> Bool {
 spec fn Missing.is_true_of(self, layout: Layout) -> Bool {
   if can_type(layout, [@char]) { return false }
   cell = @cell else return true
-  layout.action(cell.key, cell.layer) == :character(@char)
+  layout.at(cell) == :character(@char)
 }
 
 pub fn Replay.new(layout: Layout, texts: [Text]) -> Replay {
@@ -93,8 +93,8 @@ pub fn Replay.new(layout: Layout, texts: [Text]) -> Replay {
     usage,
     totals: add_up(layout, usage),
     missing: list_missing(layout, messages),
-    impossible_lines: lines_where(messages, outcome => not outcome is :typed(_)),
-    stranded_lines: lines_where(messages, outcome => outcome is :stranded),
+    impossible_lines: lines_where(messages, message => not message.is_possible()),
+    stranded_lines: lines_where(messages, message => message.outcome is :stranded),
     reachable: repertoire.reachable_cells(),
     messages,
   }
@@ -260,21 +260,15 @@ fn list_missing(layout: Layout, messages: [Message]) -> List<Missing> {
 }
 
 fn find_cell(layout: Layout, char: Char) -> Cell? {
-  claim if result is some(cell) { layout.action(cell.key, cell.layer) == :character(char) }
+  claim if result is some(cell) { layout.at(cell) == :character(char) }
 
-  for key in Key.all {
-    for layer in layers {
-      if layout.action(key, layer) == :character(char) { return Cell { key, layer } }
-    }
-  }
-
-  none
+  all_cells.first_where(cell => layout.at(cell) == :character(char))
 }
 
-fn lines_where(messages: [Message], matches: fn(Outcome) -> Bool) -> List<Int> {
+fn lines_where(messages: [Message], matches: fn(Message) -> Bool) -> List<Int> {
   var lines = List<Int>()
   for index, message in messages {
-    if matches(message.outcome) { lines.push(index + 1) }
+    if matches(message) { lines.push(index + 1) }
   }
 
   lines

@@ -1,6 +1,6 @@
 import random
 import ./helpers { layout_of }
-import ./layout { Layer }
+import ./layout { Layer, layers }
 import ./model
 import ./plain_table { standard }
 
