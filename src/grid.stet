@@ -7,7 +7,7 @@ import ./layout { Cell, Layer, Layout, layers }
 import ./names
 import ./replay { Replay }
 import ./styles
-import ./typing { can_reach }
+import ./typing { is_available }
 
 const heading_rows = 2
 const pin_left = 7
@@ -87,12 +87,13 @@ fn first_visible_column(widths: [Int], cursor: Int, room: Int) -> Int {
 
 fn style_of(replay: Replay, cell: Cell) -> Style {
   // Just the cells that have something in them, and that no keys lead to, are struck out in red.
-  claim result.strike == (replay.layout.at(cell) != :empty and not can_reach(replay.layout, cell))
+  claim result.strike
+    == (replay.layout.at(cell) != :empty and not is_available(replay.layout, cell))
   claim (result.color is :red) == result.strike
 
   match replay.layout.at(cell) {
     :empty => styles.muted
-    _ if not replay.reachable.has(cell) => Style { ..styles.bad, strike: true }
+    _ if not replay.available_cells.has(cell) => Style { ..styles.bad, strike: true }
     :character(_) => styles.plain
     :accent(_) | :shift | :altgr | :switch => styles.special
   }

@@ -17,7 +17,7 @@ pub fn layout_of(cells: [Str]) -> Layout {
     [key, layer, action] = cell.words().list() else panic("a cell is three words")
     layout.assign(
       key_of(key),
-      layers.first_where(known => known.label() == layer) else panic("no such layer"),
+      layers.first_where(column => column.label() == layer) else panic("no such layer"),
       names.parse_action(action) else panic("no such action"),
     )
   }
@@ -49,5 +49,5 @@ pub fn stroke_of(label: Str) -> Stroke {
 }
 
 fn key_of(label: Str) -> Key {
-  Key.all.first_where(known => known.label == label) else panic("no such key")
+  Key.all.first_where(key => key.label == label) else panic("no such key")
 }

@@ -53,7 +53,7 @@ fn describe_cursor(app: App) {
   content = "{cell.label()}: {names.of_action(app.replay.layout.at(cell))}"
   if app.marked is some(marked) {
     ui.label("x exchanges this cell with {marked.label()}. Esc cancels.", style: styles.notice)
-  } else if app.replay.reachable.has(cell) {
+  } else if app.replay.available_cells.has(cell) {
     presses = app.replay.totals.presses.get(cell.key) else 0
     ui.label("{content}   ({presses.with_noun("press", "presses")} of this key)")
   } else {

@@ -88,7 +88,7 @@ fn type_message(layout: Layout, earlier: Map<Typist, Int>, text: Str) -> Map<Typ
     for chord in every_chord {
       next = press(layout, typist, chord) else continue
       effort = best[typist] + chord_effort(chord)
-      if text.starts_with(next.typed) and not (best.get(next) is some(known) and known <= effort) {
+      if text.starts_with(next.typed) and not (best.get(next) is some(least) and least <= effort) {
         best[next] = effort
         waiting.push(next)
       }

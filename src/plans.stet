@@ -3,8 +3,9 @@ import ./changes { changed_cells }
 import ./layout { Language, Layout, Swap }
 import ./replay { Replay }
 import ./swaps {
-  Suggestion, avoids_pins, improvements, is_harmless, keeps_availability, keeps_locked_cells,
-  keeps_pinned_keys, keeps_reach, keeps_shared_cells, swap_is_harmless, swap_saves_what_it_says,
+  Suggestion, avoids_pins, has_same_availability, improvements, is_harmless, keeps_availability,
+  keeps_locked_cells, keeps_pinned_keys, keeps_shared_cells, swap_is_harmless,
+  swap_saves_what_it_says,
 }
 
 // Takes the fitting swap that saves most until none fits. Returns none if none fits at the start.
@@ -38,7 +39,7 @@ fn best_fitting(replay: Replay, known: Layout, max_changed: Int, locked: Languag
 
   for candidate in improvements(replay, locked) {
     fits = changed_cells(known, replay.layout.swapped(candidate.swap)).size <= max_changed
-    if fits and keeps_reach(replay, candidate.swap) {
+    if fits and has_same_availability(replay, candidate.swap) {
       proof swap_improves(replay, candidate)
       return candidate.swap
     }

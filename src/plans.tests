@@ -23,7 +23,7 @@ fn plain_plan(start: Replay, known: Layout, max_changed: Int, locked: Language?)
   loop {
     fitting = swap_model.allowed_savings(replay, locked).filter(((swap, _)) => {
       count_changed(known, swap_model.swapped(replay.layout, swap)) <= max_changed
-        and swap_model.keeps_reach(replay, swap)
+        and swap_model.keeps_availability(replay, swap)
     })
 
     best = fitting.min_by(((_, saving)) => -saving) else return replay.layout

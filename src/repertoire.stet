@@ -4,7 +4,7 @@ part repertoire_proof
 import ./board { Held, Key, Stroke }
 import ./layout { Accent, Action, Cell, Language, Layer, Layout }
 import ./typing {
-  Piece, accented, action_of, after_strokes, can_reach, can_type, leads_to, level_held, level_of,
+  Piece, accented, action_of, after_strokes, can_type, is_available, leads_to, level_held, level_of,
   types,
 }
 
@@ -24,14 +24,14 @@ pub spec fn Way.gives(self, layout: Layout, language: Language, piece: Piece) ->
 }
 
 // What can be done without leaving one language.
-data Options { switch: Stroke?, ways: Map<Piece, Way> }
+data LanguageRepertoire { switch: Stroke?, ways: Map<Piece, Way> }
 
-spec fn Options.all_work(self, layout: Layout, language: Language) -> Bool {
+spec fn LanguageRepertoire.all_work(self, layout: Layout, language: Language) -> Bool {
   (if @switch is some(stroke) { action_of(layout, language, stroke) is :switch } else { true })
     and every piece, way in @ways { way.gives(layout, language, piece) }
 }
 
-spec fn Options.has_cheapest_switch(self, layout: Layout, language: Language) -> Bool {
+spec fn LanguageRepertoire.has_cheapest_switch(self, layout: Layout, language: Language) -> Bool {
   every stroke: Stroke {
     if action_of(layout, language, stroke) is :switch {
       @switch is some(best) and best.effort() <= stroke.effort()
@@ -39,7 +39,7 @@ spec fn Options.has_cheapest_switch(self, layout: Layout, language: Language) ->
   }
 }
 
-spec fn Options.has_cheapest_ways(self, layout: Layout, language: Language) -> Bool {
+spec fn LanguageRepertoire.has_cheapest_ways(self, layout: Layout, language: Language) -> Bool {
   every way: Way, piece: Piece {
     if way.gives(layout, language, piece) { offers(@ways, piece, way.effort()) }
   }
@@ -49,7 +49,11 @@ spec fn offers(ways: Map<Piece, Way>, piece: Piece, max_effort: Int) -> Bool {
   ways.get(piece) is some(best) and best.effort() <= max_effort
 }
 
-pub type Repertoire { pub readonly layout: Layout, english: Options, hebrew: Options }
+pub type Repertoire {
+  pub readonly layout: Layout,
+  english: LanguageRepertoire,
+  hebrew: LanguageRepertoire,
+}
   claim @english.all_work(@layout, :english), @hebrew.all_work(@layout, :hebrew)
   claim @english.has_cheapest_switch(@layout, :english),
     @hebrew.has_cheapest_switch(@layout, :hebrew)
@@ -204,7 +208,7 @@ fn add_ways_to(
   }
 }
 
-fn Options.new(layout: Layout, language: Language) -> Options {
+fn LanguageRepertoire.new(layout: Layout, language: Language) -> LanguageRepertoire {
   claim result.all_work(layout, language)
   claim result.has_cheapest_switch(layout, language)
   claim result.has_cheapest_ways(layout, language)
@@ -220,13 +224,17 @@ fn Options.new(layout: Layout, language: Language) -> Options {
     if action is :character(char) { add_ways_to(edit ways, strokes, char, stroke) }
   }
 
-  Options { switch: strokes.get(:switch), ways }
+  LanguageRepertoire { switch: strokes.get(:switch), ways }
 }
 
 pub fn Repertoire.new(layout: Layout) -> Repertoire {
   claim result.layout == layout
 
-  Repertoire { layout, english: Options(layout, :english), hebrew: Options(layout, :hebrew) }
+  Repertoire {
+    layout,
+    english: LanguageRepertoire(layout, :english),
+    hebrew: LanguageRepertoire(layout, :hebrew),
+  }
 }
 
 pub fn Repertoire.switch_from(self, language: Language) -> Stroke? {
@@ -304,8 +312,8 @@ pub proof fn way_adds_its_piece(
 }
 
 // The cells that a tap can land on, starting from English.
-pub fn Repertoire.reachable_cells(self) -> Set<Cell> {
-  claim every cell in result { can_reach(@layout, cell) }
+pub fn Repertoire.available_cells(self) -> Set<Cell> {
+  claim every cell in result { is_available(@layout, cell) }
   claim every start: [Stroke], stroke: Stroke, cell: Cell {
     if leads_to(@layout, start, stroke, cell) { result.has(cell) }
   } by {
@@ -325,7 +333,7 @@ fn cells_in(layout: Layout, language: Language, start: ProofOnly<List<Stroke>>) 
   proved require after_strokes(layout, :english, start) is some(typed)
     and typed.language == language
   proved require start.size <= 1
-  claim every cell in result { can_reach(layout, cell) }
+  claim every cell in result { is_available(layout, cell) }
   claim every stroke: Stroke {
     if level_of(layout, language, stroke) is some(level) {
       result.has(Cell { key: stroke.key, layer: Layer { language, level } })

@@ -43,33 +43,33 @@ test "two easy strokes beat a hard one" {
     == Way { accent: Stroke { key: :j }, stroke: Stroke { key: :f } }
 }
 
-test "each modifier and switch brings its cells within reach" {
+test "each modifier and switch makes its cells available" {
   (cells, count) = each(
     (["F en x"], 55),
     (["F en Shift"], 55 + 54),
     (["F en Switch"], 55 + 55),
     (["F he Shift"], 55),
   )
-  expect Repertoire(layout_of(cells)).reachable_cells().size == count
+  expect Repertoire(layout_of(cells)).available_cells().size == count
 }
 
-test "a cell is within reach just if a typist could type a character that's put there" {
+test "a cell is available just if a typist could type a character that's put there" {
   set_time_limit(120s)
   var rng = random.new(5), seen = Set<(Layer, Bool)>()
   for _ in 0..200 {
     layout = model.random_layout(edit rng)
-    reachable = Repertoire(layout).reachable_cells()
+    available = Repertoire(layout).available_cells()
     for key in model.keys {
       for layer in layers {
         var marked = copy layout
         marked.assign(key, layer, :character('#'))
         is_typed = model.least_effort(marked, "#") is not none
-        expect reachable.has(Cell { key, layer }) == is_typed
+        expect available.has(Cell { key, layer }) == is_typed
         seen.add((layer, is_typed))
       }
     }
   }
 
-  // Each layer has had both answers, except that the first is always within reach.
+  // Each layer has had both answers, except that the first is always available.
   expect seen.size == 2 * layers.size - 1
 }

@@ -33,9 +33,9 @@ proof fn lone_char_has_a_way(repertoire: Repertoire, strokes: [Stroke], char: Ch
 }
 
 // A character that the table shows as available can be typed.
-pub proof fn reached_char_can_be_typed(repertoire: Repertoire, cell: Cell, char: Char) {
+pub proof fn available_char_can_be_typed(repertoire: Repertoire, cell: Cell, char: Char) {
   require repertoire.layout.at(cell) == :character(char)
-  claim if can_reach(repertoire.layout, cell) { can_type(repertoire.layout, [char]) }
+  claim if is_available(repertoire.layout, cell) { can_type(repertoire.layout, [char]) }
 
   layout = repertoire.layout
   prove every start: [Stroke], stroke: Stroke {

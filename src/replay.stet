@@ -7,7 +7,7 @@ import ./layout { Cell, Language, Layout, Swap, all_cells }
 import ./repertoire { Repertoire }
 import ./search { effort_of }
 import ./sequences { are_complete, are_exact, are_unbeaten, cheapest_sequences, total_effort }
-import ./typing { Piece, Sequence, action_of, can_reach, can_type, language_after }
+import ./typing { Piece, Sequence, action_of, can_type, is_available, language_after }
 
 pub type Outcome =
   | typed(Sequence)
@@ -45,12 +45,12 @@ pub type Replay {
   pub readonly missing: List<Missing>,  // The commonest comes first.
   pub readonly impossible_lines: List<Int>,
   pub readonly stranded_lines: List<Int>,
-  pub readonly reachable: Set<Cell>,
+  pub readonly available_cells: Set<Cell>,
 }
   claim are_exact(@layout, sequences_of(@messages), texts_of(@messages))
   claim are_unbeaten(@layout, sequences_of(@messages), texts_of(@messages), @totals.effort)
   claim are_complete(@layout, sequences_of(@messages), texts_of(@messages))
-  claim every cell: Cell { @reachable.has(cell) == can_reach(@layout, cell) }
+  claim every cell: Cell { @available_cells.has(cell) == is_available(@layout, cell) }
   claim every message in @messages { message.blames_fairly(@layout) }
   claim every missing in @missing { missing.is_true_of(@layout) }
   claim every total: Total {
@@ -95,7 +95,7 @@ pub fn Replay.new(layout: Layout, texts: [Text]) -> Replay {
     missing: list_missing(layout, messages),
     impossible_lines: lines_where(messages, message => not message.is_possible()),
     stranded_lines: lines_where(messages, message => message.outcome is :stranded),
-    reachable: repertoire.reachable_cells(),
+    available_cells: repertoire.available_cells(),
     messages,
   }
 }
@@ -242,11 +242,11 @@ fn list_missing(layout: Layout, messages: [Message]) -> List<Missing> {
 
   var by_char = Map<Char, Missing>()
   for index, message in messages {
-    invariant every _, known in by_char { known.is_true_of(layout) }
+    invariant every _, listed in by_char { listed.is_true_of(layout) }
 
     :lacks(chars) = message.outcome else continue
     for char in chars {
-      invariant every _, known in by_char { known.is_true_of(layout) }
+      invariant every _, listed in by_char { listed.is_true_of(layout) }
 
       edit missing = by_char.get_or_insert_by(char, () => {
         Missing { char, count: 0, first_line: index + 1, cell: find_cell(layout, char) }

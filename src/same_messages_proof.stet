@@ -4,14 +4,16 @@ import ./board { Stroke }
 import ./layout { Action, Cell, Language, Layer, Layout }
 import ./sequences { are_complete, are_exact, leave_out_the_same }
 import ./typing {
-  Sequence, action_of, after_sequences, after_stroke, after_strokes, can_reach, language_after,
+  Sequence, action_of, after_sequences, after_stroke, after_strokes, is_available, language_after,
   leads_to, level_of, types,
 }
 
 // Whatever is available on `a` is available on `b`, in the same language.
 pub spec fn is_matched(a: Layout, b: Layout) -> Bool {
   every cell: Cell {
-    if a.at(cell) != :empty and can_reach(a, cell) { has_match(b, cell.layer.language, a.at(cell)) }
+    if a.at(cell) != :empty and is_available(a, cell) {
+      has_match(b, cell.layer.language, a.at(cell))
+    }
   }
 }
 
@@ -19,8 +21,8 @@ pub spec fn has_match(layout: Layout, language: Language, action: Action) -> Boo
   any stroke: Stroke { action_of(layout, language, stroke) == action }
 }
 
-pub proof fn reached_cell_is_a_match(layout: Layout, cell: Cell) {
-  claim if can_reach(layout, cell) { has_match(layout, cell.layer.language, layout.at(cell)) }
+pub proof fn available_cell_is_a_match(layout: Layout, cell: Cell) {
+  claim if is_available(layout, cell) { has_match(layout, cell.layer.language, layout.at(cell)) }
 }
 
 spec fn can_enter(layout: Layout, language: Language) -> Bool {
@@ -37,7 +39,7 @@ proof fn stroke_has_a_match(a: Layout, b: Layout, language: Language, stroke: St
     // An English cell needs no strokes before it, and a Hebrew one needs just the switch.
     if language is :hebrew {
       prove every switch: Stroke {
-        if action_of(a, :english, switch) == :switch { can_reach(a, cell) }
+        if action_of(a, :english, switch) == :switch { is_available(a, cell) }
       } by {
         prove leads_to(a, [switch], stroke, cell)
       }

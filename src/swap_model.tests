@@ -49,12 +49,12 @@ pub fn swapped(layout: Layout, swap: Swap) -> Layout {
   after
 }
 
-pub fn keeps_reach(before: Replay, swap: Swap) -> Bool {
+pub fn keeps_availability(before: Replay, swap: Swap) -> Bool {
   (moves, after) = (moves_of(before.layout, swap), Replay(swapped(before.layout, swap), []))
   Key.all.all(key => layers.all(layer => {
     cell = Cell { key, layer }
     before.layout.at(cell) is :empty
-      or before.reachable.has(cell) == after.reachable.has(moves.get(cell) else cell)
+      or before.available_cells.has(cell) == after.available_cells.has(moves.get(cell) else cell)
   }))
 }
 
@@ -142,7 +142,7 @@ pub fn suggestions(replay: Replay, locked: Language?) -> List<Suggestion> {
   var chosen = List<Suggestion>()
   while chosen.size < 10 and left.find_min_by(next => -next.saving) is some(at) {
     best = left.remove(at)
-    if not keeps_reach(replay, best.swap) { continue }
+    if not keeps_availability(replay, best.swap) { continue }
     chosen.push(best)
     for key in [best.swap.first, best.swap.second] {
       left.retain(next => {

@@ -9,12 +9,12 @@ import ./layout {
 import ./repertoire { Repertoire }
 import ./replay { Figure, Message, Replay, effort_is_total, sequences_of, texts_of }
 import ./same_messages_proof {
-  has_match, is_matched, reached_cell_is_a_match, same_messages_are_possible,
+  available_cell_is_a_match, has_match, is_matched, same_messages_are_possible,
 }
 import ./search { effort_of }
 import ./sequences { leave_out_the_same, total_effort }
 import ./typing {
-  Sequence, after_sequences, after_stroke, after_strokes, can_reach, language_after,
+  Sequence, after_sequences, after_stroke, after_strokes, is_available, language_after,
 }
 
 const max_suggestions = 10
@@ -35,13 +35,14 @@ pub fn suggest(replay: Replay, locked: Language?) -> List<Suggestion> {
   for candidate in improvements(replay, locked) {
     if chosen.size == max_suggestions { break }
     if chosen.any(earlier => overlap(earlier.swap, candidate.swap)) { continue }
-    if keeps_reach(replay, candidate.swap) { chosen.push(candidate) }
+    if has_same_availability(replay, candidate.swap) { chosen.push(candidate) }
   }
 
   chosen
 }
 
-// The best comes first. `keeps_reach` is slow, so that's left for those that would be chosen.
+// The best comes first. `has_same_availability` is slow, so that's left for those that would be
+// chosen.
 pub fn improvements(replay: Replay, locked: Language?) -> List<Suggestion> {
   claim every suggestion in result { avoids_pins(replay.layout, suggestion.swap) }
   claim every suggestion in result { obeys_lock(replay.layout, suggestion.swap, locked) }
@@ -98,18 +99,18 @@ fn saving_from(layout: Layout, swap: Swap, usage: [MapEntry<(Language, Stroke), 
 }
 
 // Whatever is in the table would be available after the swap just if it is now.
-pub fn keeps_reach(replay: Replay, swap: Swap) -> Bool {
+pub fn has_same_availability(replay: Replay, swap: Swap) -> Bool {
   claim result == keeps_availability(replay.layout, swap)
 
-  reachable = Repertoire(replay.layout.swapped(swap)).reachable_cells()
+  available = Repertoire(replay.layout.swapped(swap)).available_cells()
   prove every cell: Cell {
-    reachable.has(cell) == can_reach(replay.layout.swapped(swap), cell)
+    available.has(cell) == is_available(replay.layout.swapped(swap), cell)
   }
 
   prove every cell: Cell { all_cells.has(cell) } by { all_cells_are_in_order() }
   all_cells.all(cell => {
     moved = moved_cell(replay.layout, swap, cell)
-    replay.layout.at(cell) is :empty or replay.reachable.has(cell) == reachable.has(moved)
+    replay.layout.at(cell) is :empty or replay.available_cells.has(cell) == available.has(moved)
   })
 }
 

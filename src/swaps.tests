@@ -80,7 +80,8 @@ test "with shared cells and free modifiers, swaps follow the model and do no har
       expect swap_model.is_harmless(before, after)
     }
 
-    refused_count += swap_model.savings(before).count(((swap, _)) => not keeps_reach(before, swap))
+    refused_count += swap_model.savings(before)
+      .count(((swap, _)) => not has_same_availability(before, swap))
   }
 
   expect tried_count > 500 and refused_count > 50

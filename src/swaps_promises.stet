@@ -70,7 +70,8 @@ pub spec fn keeps_locked_cells(before: Layout, after: Layout, locked: Language?)
 pub spec fn keeps_availability(layout: Layout, swap: Swap) -> Bool {
   every cell: Cell {
     if layout.at(cell) != :empty {
-      can_reach(layout, cell) == can_reach(layout.swapped(swap), moved_cell(layout, swap, cell))
+      is_available(layout, cell)
+        == is_available(layout.swapped(swap), moved_cell(layout, swap, cell))
     }
   }
 }

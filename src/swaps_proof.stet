@@ -28,20 +28,20 @@ proof fn swapped_layout_matches(layout: Layout, swap: Swap) {
 
   swapped = layout.swapped(swap)
   prove every cell: Cell {
-    if layout.at(cell) != :empty and can_reach(layout, cell) {
+    if layout.at(cell) != :empty and is_available(layout, cell) {
       has_match(swapped, cell.layer.language, layout.at(cell))
     }
   } by {
-    reached_cell_is_a_match(swapped, moved_cell(layout, swap, cell))
+    available_cell_is_a_match(swapped, moved_cell(layout, swap, cell))
   }
 
   prove every cell: Cell {
-    if swapped.at(cell) != :empty and can_reach(swapped, cell) {
+    if swapped.at(cell) != :empty and is_available(swapped, cell) {
       has_match(layout, cell.layer.language, swapped.at(cell))
     }
   } by {
     origin = moved_cell(layout, swap, cell)
-    reached_cell_is_a_match(layout, origin)
+    available_cell_is_a_match(layout, origin)
   }
 }
 

@@ -179,6 +179,6 @@ pub spec fn leads_to(layout: Layout, start: [Stroke], stroke: Stroke, cell: Cell
     and stroke.key == cell.key
 }
 
-pub spec fn can_reach(layout: Layout, cell: Cell) -> Bool {
+pub spec fn is_available(layout: Layout, cell: Cell) -> Bool {
   any start: [Stroke], stroke: Stroke { leads_to(layout, start, stroke, cell) }
 }
